@@ -1,0 +1,21 @@
+# Notes
+
+## Open questions about the spec
+- **What does moving the pole mean?** Here `--pole LAT,LON` names the place on the supplied map that
+  becomes the top of the globe. The map is tipped the shortest way, with no twist about the new
+  axis, so latitude 90 is the usual place whatever longitude comes with it.
+- **Where does the first gore start?** Here it starts at longitude 0, and the gores run east.
+- **Does "filled with its share of coastline" ask for shaded land?** Here it doesn't. A polyline
+  needn't close and has no inside, so coastlines are drawn as lines.
+
+## Rules that must always hold
+1. No coastline goes missing. Every point lands in exactly one gore, or on the edge that two share.
+2. Coastlines meet across a seam. A segment that crosses a gore's edge is split on that meridian,
+   and both pieces end at the same latitude.
+3. Every longitude has a gore, even a negative one or one past 360: its index is from zero up to one
+   less than the gore count.
+4. The gores close around the ball. Their widths add up to the full circle.
+5. With the pole in its usual place, the output is the same as with no pole option.
+6. Every gore is printed once, at true size, inside the page's margins and clear of the others.
+
+## Other rules
