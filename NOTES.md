@@ -19,3 +19,4 @@
 6. Every gore is printed once, at true size, inside the page's margins and clear of the others.
 
 ## Other rules
+- Gore edges fall on whole millidegrees, so widths can differ by one, and there are at most 360,000 gores.
