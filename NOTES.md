@@ -20,3 +20,5 @@
 
 ## Other rules
 - Gore edges fall on whole millidegrees, so widths can differ by one, and there are at most 360,000 gores.
+- A segment whose ends are exactly half a turn apart runs east if its second longitude, as written, is the larger, and west if not.
+- Coast that runs along an edge is drawn once, on the gore to the east.

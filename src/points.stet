@@ -1,0 +1,30 @@
+// Places on the globe, in whole millidegrees.
+import ./gores { full_turn }
+
+pub const half_turn = 180_000
+pub const quarter_turn = 90_000
+
+pub type Latitude = Int where -quarter_turn <= it <= quarter_turn
+
+// The longitude may be any number of turns east or west.
+pub data Point { latitude: Latitude, longitude: Int }
+
+// A polyline. One that has a single point is an islet.
+pub type Coastline = List<Point>
+
+// How far east a segment runs. It's negative for one that runs west.
+pub type Run = Int where -half_turn <= it <= half_turn
+
+// A segment goes the short way around. If both ways are as long, it goes the way it was written.
+pub fn run_between(start: Point, end: Point) -> Run {
+  claim (start.longitude + result - end.longitude).floor_mod(full_turn) == 0
+
+  east =
+    (end.longitude.floor_mod(full_turn) - start.longitude.floor_mod(full_turn)).floor_mod(full_turn)
+  is_westward = east > half_turn or (east == half_turn and end.longitude < start.longitude)
+  if is_westward { east - full_turn } else { east }
+}
+
+pub spec fn is_same_place(a: Point, b: Point) -> Bool {
+  a.latitude == b.latitude and a.longitude.floor_mod(full_turn) == b.longitude.floor_mod(full_turn)
+}
