@@ -1,0 +1,66 @@
+// Reads coastlines from text. Each line is a point, as a latitude and then a longitude in degrees.
+// A blank line ends a coastline, and # starts a comment.
+import ./points { Coastline, Latitude, Point }
+
+type Degrees = Decimal(3)
+
+pub table Problem | message: Str {
+  not_two_numbers | "expected a latitude and a longitude, such as 51.5 -0.12"
+  bad_latitude    | "the latitude has to be a number of degrees from -90 to 90"
+  bad_longitude   | "the longitude has to be a number of degrees, and under 9e15 east or west"
+}
+
+pub data BadLine { number: Int, problem: Problem }
+
+// Reads a number of degrees, rounded to the nearest millidegree.
+fn parse_millidegrees(text: Str) -> Int? {
+  degrees = Degrees.read(text) else try Degrees.from_float(try text.to_float(), :half_up)
+  degrees.units
+}
+
+// Reads a latitude and a longitude, with a comma or spaces between them.
+pub fn parse_point(text: Str) -> Point {
+  numbers = if text.has(',') {
+    text.split(',').map(part => part.trim())
+  } else {
+    text.words().list()
+  }
+
+  [first, second] = numbers else fail Problem.not_two_numbers
+
+  angle = parse_millidegrees(first) else fail Problem.bad_latitude
+  latitude = Latitude.of(angle) else fail Problem.bad_latitude
+  longitude = parse_millidegrees(second) else fail Problem.bad_longitude
+  Point { latitude, longitude }
+}
+
+// Collects coastlines a line at a time.
+pub type Parser { finished: List<Coastline> = [], current: Coastline = [], line_count: Int = 0 }
+
+pub fn Parser.new() -> Parser { Parser {} }
+
+pub fn Parser.add_line(edit self, line: [u8]) {
+  @line_count += 1
+
+  // A comment may be in any encoding, so it's dropped before the rest is read as text.
+  (content, comment) = line.cut('#')
+  if content.trim().is_empty() {
+    if comment is none { @end_coastline() }
+    return
+  }
+
+  point = parse_point(content.utf8_lossy()) catch problem {
+    fail BadLine { number: @line_count, problem }
+  }
+
+  @current.push(point)
+}
+
+fn Parser.end_coastline(edit self) {
+  if not @current.is_empty() { @finished.push(replace(edit @current, [])) }
+}
+
+pub fn Parser.finish(take self) -> List<Coastline> {
+  @end_coastline()
+  take @finished
+}

@@ -1,0 +1,49 @@
+fn parse(text: [u8]) -> List<Coastline> {
+  var parser = Parser.new()
+  for line in text.split('\n') { parser.add_line(line) }
+  parser.finish()
+}
+
+fn at(latitude: Latitude, longitude: Int) -> Point { Point { latitude, longitude } }
+
+test parse_point {
+  "51.5 -0.12"           => at(51_500, -120)
+  " -90,\t+725 "         => at(-90_000, 725_000)
+  "1.2344 -1.2346"       => at(1234, -1235)
+  "0.0005 -0.0005"       => at(1, -1)
+  "90.0000001 1e-05"     => at(90_000, 0)
+  "0 9000000000000000.1" => at(0, 9_000_000_000_000_000_100)
+}
+
+test "a point that can't be read says why" {
+  expect parse_point(each("", "1", "1 2 3", "1,2,3", "51,5 0,1")) fails :not_two_numbers
+  expect parse_point(each("90.001 0", "-91 0", "north 0", "NaN 0", ",0")) fails :bad_latitude
+  expect parse_point(each("0 30E", "0 inf", "0 1e16", "0,", "0,1 2")) fails :bad_longitude
+}
+
+test "a blank line ends a coastline, and a comment doesn't" {
+  text = "# Two shores\n\n1 2\n# a cape\n3 4  # a bay\n \n\n5 6"
+  expect parse(text) == [[at(1000, 2000), at(3000, 4000)], [at(5000, 6000)]]
+  expect parse("").is_empty()
+}
+
+test "a comment needn't be UTF-8" {
+  expect parse(concat(["1 2 # C", [0xF4], "te"])) == [[at(1000, 2000)]]
+}
+
+test "a mistake is reported with its line" {
+  expect parse("# Coast\n1 2\n\n100 2\n") fails BadLine { number: 4, problem: :bad_latitude }
+}
+
+test "coastlines read back as they were written" (coastlines: List<Coastline>) {
+  var text = ""
+  for coastline in coastlines {
+    for point in coastline {
+      text.add("{Degrees.units(point.latitude)} {Degrees.units(point.longitude)}\n")
+    }
+
+    text.add("\n")
+  }
+
+  expect parse(text) == coastlines.filter(coastline => not coastline.is_empty())
+}
