@@ -1,0 +1,117 @@
+// Draws one gore as SVG, in the sinusoidal projection: every parallel is a level line of its true
+// length, so the gores close around the ball and equal latitudes meet across a seam.
+import markup
+import math { pi }
+import ./gores { Count, edge, full_turn }
+import ./lengths { Length, mm }
+import ./points { Point, quarter_turn }
+import ./split { Piece }
+
+// A straight line on the map is a curve on a gore, so it's drawn in steps of at most one degree.
+const max_step = 1000
+
+const parallel_spacing = 15_000
+
+// XML readers refuse an attribute of many megabytes, so a detailed coast takes several paths.
+const pieces_per_path = 1000
+
+// One gore of a globe. It's drawn in millimeters from its north tip, with x east and y south.
+pub data Strip { count: Count, diameter: Length, gore: Int } where 0 <= gore < count
+
+fn Strip.west(self) -> Int { edge(@count, @gore) }
+fn Strip.east(self) -> Int { edge(@count, @gore + 1) }
+
+fn Strip.project(self, latitude: F64, longitude: F64) -> (F64, F64) {
+  mm_per_millidegree = pi * F64(@diameter) / F64(mm) / F64(full_turn)
+  from_center = longitude - F64(@west() + @east()) / 2.0
+  x = from_center * (latitude / 1000.0).to_radians().cos()
+  y = F64(quarter_turn) - latitude
+  (x * mm_per_millidegree, y * mm_per_millidegree)
+}
+
+fn number(millimeters: F64) -> Text { millimeters.round_to(3).to_fixed(3).without_trailing_zeros() }
+
+fn Strip.coordinates(self, latitude: F64, longitude: F64) -> Text {
+  (x, y) = @project(latitude, longitude)
+  "{number(x)},{number(y)}"
+}
+
+fn Strip.move_to(self, point: Point) -> Text {
+  "M{@coordinates(F64(point.latitude), F64(point.longitude))}"
+}
+
+// Continues a path that's at `start`. A line with no length still takes a step, which makes a dot.
+fn Strip.line(self, start: Point, end: Point) -> Text {
+  rise = end.latitude - start.latitude
+  run = end.longitude - start.longitude
+  steps = max(max(rise.abs(), run.abs()).ceil_div(max_step), 1)
+
+  var path = ""
+  for step in 1..=steps {
+    latitude = F64(start.latitude) + F64(rise * step) / F64(steps)
+    longitude = F64(start.longitude) + F64(run * step) / F64(steps)
+    path.add("L{@coordinates(latitude, longitude)}")
+  }
+
+  path
+}
+
+fn Strip.coast_path(self, pieces: [Piece]) -> Text {
+  var path = ""
+  for at, piece in pieces {
+    if at == 0 or pieces[at - 1].end != piece.start { path.add(@move_to(piece.start)) }
+    path.add(@line(piece.start, piece.end))
+  }
+
+  path
+}
+
+fn Strip.outline_path(self) -> Text {
+  northwest = Point { latitude: quarter_turn, longitude: @west() }
+  southwest = Point { latitude: -quarter_turn, longitude: @west() }
+  southeast = Point { ..southwest, longitude: @east() }
+  northeast = Point { ..northwest, longitude: @east() }
+  "{@move_to(northwest)}{@line(northwest, southwest)}{@line(southeast, northeast)}Z"
+}
+
+fn Strip.parallel_path(self, latitude: Int) -> Text {
+  "M{@coordinates(F64(latitude), F64(@west()))}L{@coordinates(F64(latitude), F64(@east()))}"
+}
+
+// The parallels are for lining up neighbors, and the equator is darker.
+fn Strip.parallels(self) -> Html {
+  var path = ""
+  for latitude in parallel_spacing - quarter_turn..quarter_turn by parallel_spacing {
+    if latitude != 0 { path.add(@parallel_path(latitude)) }
+  }
+
+  """
+    <path class="parallels" d="{path}" stroke="#b5cbd9" stroke-width="0.1"/>
+    <path class="equator" d="{@parallel_path(0)}" stroke="#c4705c" stroke-width="0.15"/>
+    """
+}
+
+// The label stays with the gore once it's cut out, and shows which end is north.
+fn Strip.label(self) -> Html {
+  label = "{@gore + 1}/{@count}"
+  (half_width, y) = @project(0.0, F64(@east()))
+  size = min(2.5, 2.0 * half_width / F64(label.size))
+  """
+    <text class="label" y="{number(y - size / 2.0)}" font-size="{number(size)}" fill="#7b8f9c">{label}</text>
+    """
+}
+
+pub fn Strip.draw(self, pieces: [Piece]) -> Html {
+  coasts: List<Html> = pieces.chunks(pieces_per_path).map(chunk => """
+    <path class="coast" d="{@coast_path(chunk)}" stroke="#17405c" stroke-width="0.3"/>
+
+    """)
+
+  """
+    <g fill="none" stroke-linecap="round" stroke-linejoin="round">
+    {@parallels()}
+    {@label()}
+    {coasts}<path class="outline" d="{@outline_path()}" stroke="black" stroke-width="0.15"/>
+    </g>
+    """
+}

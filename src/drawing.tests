@@ -1,0 +1,53 @@
+import ./layout { arc_length }
+
+fn at(latitude: Int, longitude: Int) -> Point {
+  Point { latitude: latitude * 1000, longitude: longitude * 1000 }
+}
+
+// This globe is 360 mm around, so a degree of latitude is a millimeter.
+const second_of_twelve = Strip { count: 12, diameter: 114_592, gore: 1 }
+
+test "a gore is at true size, with north up and east to the right" {
+  expect second_of_twelve.move_to(at(90, 30)) == "M0,0"
+  expect second_of_twelve.move_to(at(60, 60)) == "M7.5,30"
+  expect second_of_twelve.move_to(at(0, 30)) == "M-15,90"
+  expect second_of_twelve.move_to(at(-90, 60)) == "M0,180.001"
+}
+
+test "the pen lifts only between pieces that don't join" {
+  pieces = [
+    Piece { gore: 1, start: at(0, 45), end: at(2, 45) },
+    Piece { gore: 1, start: at(2, 45), end: at(3, 45) },
+    Piece { gore: 1, start: at(0, 50), end: at(0, 50) },
+  ]
+  expect second_of_twelve.coast_path(pieces) == "M0,90L0,89L0,88L0,87M5,90L5,90"
+}
+
+test "a coast along an edge bends with the outline" {
+  along_edge = Piece { gore: 1, start: at(90, 30), end: at(-90, 30) }
+  expect second_of_twelve.outline_path().starts_with(second_of_twelve.coast_path([along_edge]))
+}
+
+test "a long coast loses nothing where it goes on in a new path" {
+  pieces = List.filled_by(2500, step => Piece {
+    gore: 1,
+    start: Point { latitude: step, longitude: 45_000 },
+    end: Point { latitude: step + 1, longitude: 45_000 },
+  })
+
+  svg = second_of_twelve.draw(pieces)
+  coasts = svg.text().lines().filter(line => line.contains(`class="coast"`))
+  expect coasts.map(coast => coast.count("L")) == [1000, 1000, 500]
+}
+
+test "a gore is no larger than the room that the layout keeps for it" (
+  count: Count,
+  diameter: Length,
+  longitude: Int,
+) {
+  strip = Strip { count, diameter, gore: gores.index_of(count, longitude) }
+  (half_width, _) = strip.project(0.0, F64(strip.east()))
+  (_, height) = strip.project(F64(-quarter_turn), F64(strip.east()))
+  expect 2.0 * half_width * F64(mm) <= F64(arc_length(diameter, gores.width(count, strip.gore)))
+  expect height * F64(mm) <= F64(arc_length(diameter, 180_000))
+}
