@@ -1,8 +1,6 @@
 // Reads coastlines from text. Each line is a point, as a latitude and then a longitude in degrees.
 // A blank line ends a coastline, and # starts a comment.
-import ./points { Coastline, Latitude, Point }
-
-type Degrees = Decimal(3)
+import ./points { Coastline, Degrees, Latitude, Point }
 
 pub table Problem | message: Str {
   not_two_numbers | "expected a latitude and a longitude, such as 51.5 -0.12"

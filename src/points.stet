@@ -6,6 +6,12 @@ pub const quarter_turn = 90_000
 
 pub type Latitude = Int where -quarter_turn <= it <= quarter_turn
 
+pub type Degrees = Decimal(3)
+
+pub fn in_degrees(millidegrees: Int) -> Text {
+  Degrees.units(millidegrees).text().without_trailing_zeros()
+}
+
 // The longitude may be any number of turns east or west.
 pub data Point { latitude: Latitude, longitude: Int }
 

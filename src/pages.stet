@@ -1,0 +1,100 @@
+// Puts the drawn gores on SVG pages, with captions and a footer.
+import markup
+import ./drawing { Strip }
+import ./gores { Meridian, edge, full_turn }
+import ./layout { Cell, Layout, caption_height, margin }
+import ./lengths { in_millimeters, mm }
+import ./points { Coastline, half_turn, in_degrees }
+import ./shares { share_out }
+import ./split { Piece }
+
+const ruler_length = 50 * mm
+
+// A globe that's ready to print.
+pub type Booklet { pub readonly layout: Layout, shares: List<List<Piece>> }
+
+pub fn Booklet.new(layout: Layout, coastlines: [Coastline]) -> Booklet {
+  Booklet { layout, shares: share_out(layout.count, coastlines) }
+}
+
+fn meridian_name(meridian: Meridian) -> Text {
+  if meridian == 0 or meridian == full_turn { return "0°" }
+  if meridian == half_turn { return "180°" }
+  if meridian < half_turn {
+    "{in_degrees(meridian)}°E"
+  } else {
+    "{in_degrees(full_turn - meridian)}°W"
+  }
+}
+
+fn Booklet.draw_cell(self, cell: Cell) -> Html {
+  strip = Strip { count: @layout.count, diameter: @layout.diameter, gore: cell.gore }
+  west = meridian_name(edge(@layout.count, cell.gore))
+  east = meridian_name(edge(@layout.count, cell.gore + 1))
+  x = in_millimeters(cell.left + @layout.cell_width / 2)
+  caption_top = @layout.cell_height - caption_height
+  """
+    <g class="gore" transform="translate({x} {in_millimeters(cell.top)})" text-anchor="middle">
+    {strip.draw(@shares[cell.gore])}
+    <text y="{in_millimeters(caption_top + 4500)}" font-size="2.8">Gore {cell.gore + 1}</text>
+    <text y="{in_millimeters(caption_top + 7800)}" font-size="2.1">{west}–{east}</text>
+    </g>
+
+    """
+}
+
+fn Booklet.title(self) -> Text {
+  "{in_millimeters(@layout.diameter)} mm globe, {@layout.count.with_noun("gore", "gores")}"
+}
+
+// The ruler shows whether the printer has scaled the page.
+fn Booklet.footer(self, page: Int) -> Html {
+  baseline = in_millimeters(@layout.paper.height - margin - mm)
+  ruler_left = in_millimeters(@layout.paper.width - margin - ruler_length)
+  ruler = in_millimeters(ruler_length)
+  """
+    <g transform="translate(0 {baseline})" font-size="2.8">
+    <text x="{in_millimeters(margin)}">Page {page + 1} of {@layout.page_count()} · {@title()}</text>
+    <path d="M{ruler_left},-1.5v1.5h{ruler}v-1.5" fill="none" stroke="black" stroke-width="0.15"/>
+    <text x="{ruler_left}" dx="2" y="-1" font-size="2.1">This line is {ruler} mm at true size</text>
+    </g>
+
+    """
+}
+
+// Passes `add` one SVG document, in which the pages from `first` up to `end` are stacked in order.
+pub fn Booklet.write_svg<E>(self, first: Int, end: Int, add: fn([u8]) fails E) {
+  require 0 <= first < end <= @layout.page_count()
+
+  width = in_millimeters(@layout.paper.width)
+  height = in_millimeters(@layout.paper.height * (end - first))
+  opening: Html = """
+    <svg xmlns="http://www.w3.org/2000/svg" width="{width}mm" height="{height}mm" viewBox="0 0 {width} {height}" font-family="sans-serif">
+    <title>{@title()}</title>
+    <rect width="100%" height="100%" fill="white"/>
+
+    """
+  add(opening.xml())
+
+  // Without this, a browser shrinks the page to fit its own margins. An Html can't hold it.
+  page_height = in_millimeters(@layout.paper.height)
+  add("<style>@page \{ size: {width}mm {page_height}mm; margin: 0 }</style>\n")
+
+  for page in first..end {
+    top = in_millimeters(@layout.paper.height * (page - first))
+    cells = @layout.cells_on(page).map(cell => @draw_cell(cell))
+    sheet: Html =
+      "<g class=\"page\" transform=\"translate(0 {top})\">\n{cells}{@footer(page)}</g>\n"
+    add(sheet.xml())
+  }
+
+  add("</svg>\n")
+}
+
+test meridian_name {
+  0       => "0°"
+  51_429  => "51.429°E"
+  180_000 => "180°"
+  330_000 => "30°W"
+  360_000 => "0°"
+}
