@@ -1,11 +1,16 @@
 // These tests run the real main on a simulated machine.
-import server/scenarios { CommandResult, run_command, start_command }
+import server/scenarios { CommandResult, run_command, start_command, write_file }
 
 const coast =
   "# A bay across longitude 30, and an islet\n0 20\n20, 40\n40 20  # a cape\n\n-5.25 -365\n"
 
+const earth: [u8] = embed "../samples/earth.txt"
+
 fn with_tool(scene: fn()) {
-  scenarios.run(main, autostart: false, files: [("coast", coast)], scene)
+  scenarios.run(main, autostart: false, files: [("coast", coast)], () => {
+    write_file("earth", earth)
+    scene()
+  })
 }
 
 fn refused(exit_code: u8, message: Str) -> CommandResult {
@@ -30,6 +35,13 @@ test "every gore is outlined and labeled, and has its own coast" with scenarios 
       expect gore.contains(">{index + 1}/12<") and gore.contains(">Gore {index + 1}<")
       expect gore.contains(`class="coast"`) == [0, 1, 11].has(index)
     }
+  })
+}
+
+test "the sample Earth has coast on every gore" with scenarios {
+  with_tool(() => {
+    drawn = gores_in(run_command("earth -d 100").stdout)
+    expect drawn.count(gore => gore.contains(`class="coast"`)) == 12
   })
 }
 
