@@ -7,7 +7,7 @@ import ./gores
 import ./layout { Layout, Paper }
 import ./lengths { Length, in_millimeters }
 import ./pages { Booklet }
-import ./points { Coastline }
+import ./points { Coastline, Point, in_degrees }
 
 data Diameter { length: Length }
 
@@ -20,11 +20,27 @@ Diameter is FromText {
   fn read(text: Str) -> Diameter? { Diameter { length: try lengths.parse(text) } }
 }
 
+data Pole { place: Point }
+
+Pole is Shown {
+  fn text(self) -> Text {
+    "{in_degrees(@place.latitude)},{in_degrees(@place.longitude)}"
+  }
+}
+
+Pole is FromText {
+  misfit = "must be a latitude from -90 to 90 and a longitude, such as 66.5,-20"
+  fn read(text: Str) -> Pole? {
+    Pole { place: coast_file.parse_point(text) catch _ { return none } }
+  }
+}
+
 // Draws the gores of a paper globe as SVG pages.
 data Options {
   file: cli.FileOrDash?,    // coastlines: "LAT LON" on each line, and a blank line after each coast
   diameter: Diameter,       // of the ball, in mm unless it ends in cm or in
   gores: gores.Count = 12,  // how many strips go around the ball
+  pole: Pole?,              // the place on the map to put at the top of the globe
   paper: Paper = :a4,       // the size of a page
 }
 
@@ -66,7 +82,8 @@ fn read_coastlines(path: Path?) -> List<Coastline> {
 }
 
 fn run(options: Options) {
-  booklet = Booklet(plan_layout(options), read_coastlines(options.file?.path()))
+  plan = plan_layout(options)
+  booklet = Booklet(plan, options.pole?.place, read_coastlines(options.file?.path()))
   io.with_stdout(add => booklet.write_svg(0, booklet.layout.page_count(), add)) catch e {
     fail Failure { exit_code: lost_output, message: "the output is incomplete: {e}" }
   }

@@ -59,6 +59,31 @@ test "no coastlines make a blank globe" with scenarios {
   })
 }
 
+test "the pole in its usual place changes nothing" with scenarios {
+  with_tool(() => {
+    pole = each("90,0", "90,-123.4", "90.000,725")
+    expect run_command("coast -d 100 --pole {pole}") == run_command("coast -d 100")
+  })
+}
+
+test "a moved pole draws a place where the tipped globe has it" with scenarios {
+  with_tool(() => {
+    tipped = run_command("-d 100 --pole -90,0", input: "20 40\n").stdout
+    expect tipped.contains("12 gores, pole at 90°S 0°")
+    expect tipped.replace(", pole at 90°S 0°", "")
+      == run_command("-d 100", input: "-20 140\n").stdout
+  })
+}
+
+test "a pole that isn't a place is refused" with scenarios {
+  with_tool(() => {
+    expect run_command("coast -d 100 --pole {each("91,0", "45", "north,0")}") == refused(
+      2,
+      "--pole must be a latitude from -90 to 90 and a longitude, such as 66.5,-20 (see --help)",
+    )
+  })
+}
+
 test "a mistake is explained, and nothing is printed" with scenarios {
   with_tool(() => {
     expect run_command("-d 100", input: "1 2\n91 0\n")

@@ -4,17 +4,36 @@ import ./drawing { Strip }
 import ./gores { Meridian, edge, full_turn }
 import ./layout { Cell, Layout, caption_height, margin }
 import ./lengths { in_millimeters, mm }
-import ./points { Coastline, half_turn, in_degrees }
+import ./points { Coastline, Point, half_turn, in_degrees, quarter_turn }
+import ./poles
 import ./shares { share_out }
 import ./split { Piece }
 
 const ruler_length = 50 * mm
 
-// A globe that's ready to print.
-pub type Booklet { pub readonly layout: Layout, shares: List<List<Piece>> }
+// A globe that's ready to print. The pages depend on nothing else.
+pub type Booklet { pub readonly layout: Layout, moved_pole: Point?, shares: List<List<Piece>> }
 
-pub fn Booklet.new(layout: Layout, coastlines: [Coastline]) -> Booklet {
-  Booklet { layout, shares: share_out(layout.count, coastlines) }
+pub fn Booklet.new(layout: Layout, pole: Point?, coastlines: [Coastline]) -> Booklet {
+  // Even a rotation by nothing would add points to long segments, so the usual pole skips it.
+  if pole is some(place) and place.latitude != quarter_turn {
+    shares = share_out(layout.count, poles.move_pole(place, coastlines))
+    return Booklet { layout, moved_pole: place, shares }
+  }
+
+  Booklet { layout, moved_pole: none, shares: share_out(layout.count, coastlines) }
+}
+
+pub proof fn the_usual_pole_changes_nothing(layout: Layout, pole: Point, coastlines: [Coastline]) {
+  require pole.latitude == 90_000
+  claim if Booklet(layout, none, coastlines) returns usual {
+    if Booklet(layout, pole, coastlines) returns chosen { chosen == usual }
+  }
+}
+
+fn parallel_name(latitude: Int) -> Text {
+  if latitude == 0 { return "0°" }
+  if latitude > 0 { "{in_degrees(latitude)}°N" } else { "{in_degrees(-latitude)}°S" }
 }
 
 fn meridian_name(meridian: Meridian) -> Text {
@@ -44,7 +63,9 @@ fn Booklet.draw_cell(self, cell: Cell) -> Html {
 }
 
 fn Booklet.title(self) -> Text {
-  "{in_millimeters(@layout.diameter)} mm globe, {@layout.count.with_noun("gore", "gores")}"
+  size = "{in_millimeters(@layout.diameter)} mm globe, {@layout.count.with_noun("gore", "gores")}"
+  pole = @moved_pole else return size
+  "{size}, pole at {parallel_name(pole.latitude)} {meridian_name(pole.longitude.floor_mod(full_turn))}"
 }
 
 // The ruler shows whether the printer has scaled the page.
