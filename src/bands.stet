@@ -7,10 +7,12 @@ pub type PartCount = Int where 1 <= it <= half_turn
 
 pub data Band { north: Latitude, south: Latitude }
 
+pub fn Band.height(self) -> Int { @north - @south }
+
 // Returns the latitudes of a part. Part 0 is at the north pole.
 pub fn band_of(parts: PartCount, part: Int) -> Band {
   require 0 <= part < parts
-  claim 1 <= result.north - result.south <= half_turn.ceil_div(parts)
+  claim 1 <= result.height() <= half_turn.ceil_div(parts)
 
   Band {
     north: quarter_turn - part * half_turn / parts,

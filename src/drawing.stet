@@ -2,6 +2,7 @@
 // length, so the gores close around the ball and equal latitudes meet across a seam.
 import markup
 import math { pi }
+import ./bands { Band }
 import ./gores { Count, edge, full_turn }
 import ./lengths { Length, mm }
 import ./points { Point, quarter_turn }
@@ -15,8 +16,9 @@ const parallel_spacing = 15_000
 // XML readers refuse an attribute of many megabytes, so a detailed coast takes several paths.
 const pieces_per_path = 1000
 
-// One gore of a globe. It's drawn in millimeters from its north tip, with x east and y south.
-pub data Strip { count: Count, diameter: Length, gore: Int } where 0 <= gore < count
+// A gore, or one part of a tall one. It's drawn in millimeters from the middle of its north end,
+// with x east and y south.
+pub data Strip { count: Count, diameter: Length, gore: Int, band: Band } where 0 <= gore < count
 
 fn Strip.west(self) -> Int { edge(@count, @gore) }
 fn Strip.east(self) -> Int { edge(@count, @gore + 1) }
@@ -25,7 +27,7 @@ fn Strip.project(self, latitude: F64, longitude: F64) -> (F64, F64) {
   mm_per_millidegree = pi * F64(@diameter) / F64(mm) / F64(full_turn)
   from_center = longitude - F64(@west() + @east()) / 2.0
   x = from_center * (latitude / 1000.0).to_radians().cos()
-  y = F64(quarter_turn) - latitude
+  y = F64(@band.north) - latitude
   (x * mm_per_millidegree, y * mm_per_millidegree)
 }
 
@@ -67,41 +69,44 @@ fn Strip.coast_path(self, pieces: [Piece]) -> Text {
 }
 
 fn Strip.outline_path(self) -> Text {
-  northwest = Point { latitude: quarter_turn, longitude: @west() }
-  southwest = Point { latitude: -quarter_turn, longitude: @west() }
+  northwest = Point { latitude: @band.north, longitude: @west() }
+  southwest = Point { latitude: @band.south, longitude: @west() }
   southeast = Point { ..southwest, longitude: @east() }
   northeast = Point { ..northwest, longitude: @east() }
-  "{@move_to(northwest)}{@line(northwest, southwest)}{@line(southeast, northeast)}Z"
+  south_end = "L{@coordinates(F64(southeast.latitude), F64(southeast.longitude))}"
+  "{@move_to(northwest)}{@line(northwest, southwest)}{south_end}{@line(southeast, northeast)}Z"
 }
 
-fn Strip.parallel_path(self, latitude: Int) -> Text {
-  "M{@coordinates(F64(latitude), F64(@west()))}L{@coordinates(F64(latitude), F64(@east()))}"
-}
+// The parallels are for lining up neighbors, and the equator stands out.
+fn Strip.parallels(self) -> List<Html> {
+  var lines = List<Html>()
+  for latitude in -quarter_turn..quarter_turn by parallel_spacing {
+    if not (@band.south < latitude < @band.north) { continue }
 
-// The parallels are for lining up neighbors, and the equator is darker.
-fn Strip.parallels(self) -> Html {
-  var path = ""
-  for latitude in parallel_spacing - quarter_turn..quarter_turn by parallel_spacing {
-    if latitude != 0 { path.add(@parallel_path(latitude)) }
+    west = @coordinates(F64(latitude), F64(@west()))
+    east = @coordinates(F64(latitude), F64(@east()))
+    color = if latitude == 0 { "#c4705c" } else { "#b5cbd9" }
+    lines.push("""
+      <path class="parallel" d="M{west}L{east}" stroke="{color}" stroke-width="0.12"/>
+
+      """)
   }
 
+  lines
+}
+
+// The label stays with the strip once it's cut out, and shows which end is north.
+fn Strip.label(self, text: Str) -> Html {
+  (half_width, y) = @project(F64(@band.north + @band.south) / 2.0, F64(@east()))
+  size = min(2.5, 2.0 * half_width / F64(text.size))
   """
-    <path class="parallels" d="{path}" stroke="#b5cbd9" stroke-width="0.1"/>
-    <path class="equator" d="{@parallel_path(0)}" stroke="#c4705c" stroke-width="0.15"/>
+    <text class="label" y="{number(y - size / 2.0)}" font-size="{number(size)}" fill="#7b8f9c">{text}</text>
     """
 }
 
-// The label stays with the gore once it's cut out, and shows which end is north.
-fn Strip.label(self) -> Html {
-  label = "{@gore + 1}/{@count}"
-  (half_width, y) = @project(0.0, F64(@east()))
-  size = min(2.5, 2.0 * half_width / F64(label.size))
-  """
-    <text class="label" y="{number(y - size / 2.0)}" font-size="{number(size)}" fill="#7b8f9c">{label}</text>
-    """
-}
-
-pub fn Strip.draw(self, pieces: [Piece]) -> Html {
+// `share` is the coast of the whole gore.
+pub fn Strip.draw(self, label: Str, share: [Piece]) -> Html {
+  pieces = share.filter_map(piece => @band.trim(piece))
   coasts: List<Html> = pieces.chunks(pieces_per_path).map(chunk => """
     <path class="coast" d="{@coast_path(chunk)}" stroke="#17405c" stroke-width="0.3"/>
 
@@ -109,8 +114,7 @@ pub fn Strip.draw(self, pieces: [Piece]) -> Html {
 
   """
     <g fill="none" stroke-linecap="round" stroke-linejoin="round">
-    {@parallels()}
-    {@label()}
+    {@parallels()}{@label(label)}
     {coasts}<path class="outline" d="{@outline_path()}" stroke="black" stroke-width="0.15"/>
     </g>
     """

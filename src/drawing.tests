@@ -4,8 +4,10 @@ fn at(latitude: Int, longitude: Int) -> Point {
   Point { latitude: latitude * 1000, longitude: longitude * 1000 }
 }
 
+const whole = Band { north: 90_000, south: -90_000 }
+
 // This globe is 360 mm around, so a degree of latitude is a millimeter.
-const second_of_twelve = Strip { count: 12, diameter: 114_592, gore: 1 }
+const second_of_twelve = Strip { count: 12, diameter: 114_592, gore: 1, band: whole }
 
 test "a gore is at true size, with north up and east to the right" {
   expect second_of_twelve.move_to(at(90, 30)) == "M0,0"
@@ -28,6 +30,14 @@ test "a coast along an edge bends with the outline" {
   expect second_of_twelve.outline_path().starts_with(second_of_twelve.coast_path([along_edge]))
 }
 
+test "a part is drawn from its own north end, with only its own coast" {
+  strip = Strip { ..second_of_twelve, band: Band { north: 0, south: -2000 } }
+  expect strip.outline_path() == "M-15,0L-14.998,1L-14.991,2L14.991,2L14.998,1L15,0Z"
+
+  svg = strip.draw("2b", [Piece { gore: 1, start: at(50, 45), end: at(-50, 45) }])
+  expect svg.text().contains(`class="coast" d="M0,0L0,1L0,2"`)
+}
+
 test "a long coast loses nothing where it goes on in a new path" {
   pieces = List.filled_by(2500, step => Piece {
     gore: 1,
@@ -35,7 +45,7 @@ test "a long coast loses nothing where it goes on in a new path" {
     end: Point { latitude: step + 1, longitude: 45_000 },
   })
 
-  svg = second_of_twelve.draw(pieces)
+  svg = second_of_twelve.draw("2/12", pieces)
   coasts = svg.text().lines().filter(line => line.contains(`class="coast"`))
   expect coasts.map(coast => coast.count("L")) == [1000, 1000, 500]
 }
@@ -45,7 +55,7 @@ test "a gore is no larger than the room that the layout keeps for it" (
   diameter: Length,
   longitude: Int,
 ) {
-  strip = Strip { count, diameter, gore: gores.index_of(count, longitude) }
+  strip = Strip { count, diameter, gore: gores.index_of(count, longitude), band: whole }
   (half_width, _) = strip.project(0.0, F64(strip.east()))
   (_, height) = strip.project(F64(-quarter_turn), F64(strip.east()))
   expect 2.0 * half_width * F64(mm) <= F64(arc_length(diameter, gores.width(count, strip.gore)))

@@ -1,6 +1,8 @@
 // Arranges the gores on pages, in rows of equal cells. All lengths are micrometers.
+import ./bands { PartCount }
 import ./gores { Count, full_turn }
 import ./lengths { Length, mm }
+import ./points { half_turn }
 
 pub table Paper | width: Int | height: Int {
   a4            | 210 * mm   | 297 * mm
@@ -19,20 +21,21 @@ fn Paper.usable_width(self) -> Int { @width - 2 * margin }
 fn Paper.usable_height(self) -> Int { @height - 2 * margin - footer_height }
 
 // Rounds up, and 355/113 is a hair over pi, so that what's drawn is never larger than its cell.
-pub fn circumference(diameter: Length) -> Int { (diameter * 355).ceil_div(113) }
+fn circumference(diameter: Length) -> Int { (diameter * 355).ceil_div(113) }
 
 // Returns the length of paper that spans an angle along the equator or a gore's center line.
 pub fn arc_length(diameter: Length, millidegrees: gores.Meridian) -> Int {
   (circumference(diameter) * millidegrees).ceil_div(full_turn)
 }
 
-pub type Misfit = too_wide | too_tall
+pub data TooWide { gore_width: Int }
 
-// Each cell holds one gore, with its caption below it.
+// Each gore is cut into as few parts as fit the page. A cell holds one part, above its caption.
 pub type Layout {
   pub readonly paper: Paper,
   pub readonly count: Count,
   pub readonly diameter: Length,
+  pub readonly parts: PartCount,
   pub readonly cell_width: Int,
   pub readonly cell_height: Int,
 }
@@ -44,7 +47,8 @@ pub fn Layout.new(paper: Paper, count: Count, diameter: Length) -> Layout {
     result.paper == paper and result.count == count and result.diameter == diameter
   }
 
-  // Every gore fits in a cell.
+  // Only a gore's width can be too much, and every part of every gore fits in a cell.
+  claim fails == (arc_length(diameter, gores.width(count, 0)) > paper.width - 2 * margin)
   claim if succeeds {
     every gore in 0..count {
       arc_length(diameter, gores.width(count, gore)) <= result.cell_width
@@ -52,16 +56,20 @@ pub fn Layout.new(paper: Paper, count: Count, diameter: Length) -> Layout {
   }
 
   claim if succeeds {
-    arc_length(diameter, full_turn / 2) + caption_height <= result.cell_height
+    every part in 0..result.parts {
+      arc_length(diameter, bands.band_of(result.parts, part).height()) + caption_height
+        <= result.cell_height
+    }
   }
 
-  widest = arc_length(diameter, full_turn.ceil_div(count))
-  if widest > paper.usable_width() { fail Misfit.too_wide }
+  gore_width = arc_length(diameter, full_turn.ceil_div(count))
+  if gore_width > paper.usable_width() { fail TooWide { gore_width } }
 
-  cell_height = arc_length(diameter, full_turn / 2) + caption_height
-  if cell_height > paper.usable_height() { fail Misfit.too_tall }
-
-  Layout { paper, count, diameter, cell_width: max(widest, caption_width), cell_height }
+  // This is at least a millidegree, since that much fits across the page, which is the shorter way.
+  angle_per_page = (paper.usable_height() - caption_height) * full_turn / circumference(diameter)
+  parts = half_turn.ceil_div(angle_per_page)
+  cell_height = arc_length(diameter, half_turn.ceil_div(parts)) + caption_height
+  Layout { paper, count, diameter, parts, cell_width: max(gore_width, caption_width), cell_height }
 }
 
 fn Layout.columns(self) -> Int { (@paper.usable_width() + gap) / (@cell_width + gap) }
@@ -73,10 +81,12 @@ fn Layout.cells_per_page(self) -> Int {
   @columns() * @rows()
 }
 
-pub fn Layout.page_count(self) -> Int { @count.ceil_div(@cells_per_page()) }
+fn Layout.cell_count(self) -> Int { @count * @parts }
+
+pub fn Layout.page_count(self) -> Int { @cell_count().ceil_div(@cells_per_page()) }
 
 // A place on a page, measured from its top left corner.
-pub data Cell { gore: Int, left: Int, top: Int }
+pub data Cell { gore: Int, part: Int, left: Int, top: Int }
 
 spec fn Layout.is_inside_margins(self, cell: Cell) -> Bool {
   margin <= cell.left
@@ -101,8 +111,9 @@ pub fn Layout.cells_on(self, page: Int) -> List<Cell> {
   first = page * @cells_per_page()
   columns = @columns()
   spare_width = @paper.usable_width() + gap - columns * (@cell_width + gap)
-  List.filled_by(min(@cells_per_page(), @count - first), place => Cell {
-    gore: first + place,
+  List.filled_by(min(@cells_per_page(), @cell_count() - first), place => Cell {
+    gore: (first + place) / @parts,
+    part: (first + place) % @parts,
     left: margin + spare_width / 2 + place % columns * (@cell_width + gap),
     top: margin + place / columns * (@cell_height + gap),
   })

@@ -55,13 +55,9 @@ const bad_options: u8 = 2
 const lost_output: u8 = 3
 
 fn plan_layout(options: Options) -> Layout {
-  Layout(options.paper, options.gores, options.diameter.length) catch misfit {
-    message = match misfit {
-      :too_wide =>
-        "a gore is too wide for {options.paper.name} paper, so use more gores or larger paper"
-      :too_tall => "a gore is too tall for {options.paper.name} paper, so use larger paper"
-    }
-
+  Layout(options.paper, options.gores, options.diameter.length) catch too_wide {
+    width = in_millimeters(too_wide.gore_width)
+    message = "a gore would be {width} mm wide, which doesn't fit {options.paper.name} paper: use more gores or larger paper"
     fail Failure { exit_code: bad_options, message }
   }
 }

@@ -38,6 +38,17 @@ test "every gore is outlined and labeled, and has its own coast" with scenarios 
   })
 }
 
+test "a tall gore is printed in parts, north first" with scenarios {
+  with_tool(() => {
+    drawn = gores_in(run_command("coast -d 300").stdout)
+    expect drawn.size == 24
+    expect drawn[3].contains(">2/12, part 2<") and drawn[3].contains(">Gore 2, part 2<")
+    for index, part in drawn {
+      expect part.contains(`class="coast"`) == [0, 2, 23].has(index)
+    }
+  })
+}
+
 test "the sample Earth has coast on every gore" with scenarios {
   with_tool(() => {
     drawn = gores_in(run_command("earth -d 100").stdout)
@@ -89,8 +100,10 @@ test "a mistake is explained, and nothing is printed" with scenarios {
     expect run_command("-d 100", input: "1 2\n91 0\n")
       == refused(1, "line 2: the latitude has to be a number of degrees from -90 to 90")
     expect run_command("missing -d 100") == refused(2, `"missing": no such file or folder`)
-    expect run_command("coast -d 100 -n 1")
-      == refused(2, "a gore is too wide for a4 paper, so use more gores or larger paper")
+    expect run_command("coast -d 100 -n 1") == refused(
+      2,
+      "a gore would be 314.16 mm wide, which doesn't fit a4 paper: use more gores or larger paper",
+    )
 
     result = run_command(each("coast", "coast -d 0", "coast -d 9 -n 0", "coast -d 9 -n 360001"))
     expect result.exit_code == 2 and result.stdout == ""

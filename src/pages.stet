@@ -1,5 +1,6 @@
 // Puts the drawn gores on SVG pages, with captions and a footer.
 import markup
+import ./bands
 import ./drawing { Strip }
 import ./gores { Meridian, edge, full_turn }
 import ./layout { Cell, Layout, caption_height, margin }
@@ -47,15 +48,18 @@ fn meridian_name(meridian: Meridian) -> Text {
 }
 
 fn Booklet.draw_cell(self, cell: Cell) -> Html {
-  strip = Strip { count: @layout.count, diameter: @layout.diameter, gore: cell.gore }
+  band = bands.band_of(@layout.parts, cell.part)
+  strip = Strip { count: @layout.count, diameter: @layout.diameter, gore: cell.gore, band }
+  part = if @layout.parts == 1 { "" } else { ", part {cell.part + 1}" }
+  label = "{cell.gore + 1}/{@layout.count}{part}"
   west = meridian_name(edge(@layout.count, cell.gore))
   east = meridian_name(edge(@layout.count, cell.gore + 1))
   x = in_millimeters(cell.left + @layout.cell_width / 2)
   caption_top = @layout.cell_height - caption_height
   """
     <g class="gore" transform="translate({x} {in_millimeters(cell.top)})" text-anchor="middle">
-    {strip.draw(@shares[cell.gore])}
-    <text y="{in_millimeters(caption_top + 4500)}" font-size="2.8">Gore {cell.gore + 1}</text>
+    {strip.draw(label, @shares[cell.gore])}
+    <text y="{in_millimeters(caption_top + 4500)}" font-size="2.8">Gore {cell.gore + 1}{part}</text>
     <text y="{in_millimeters(caption_top + 7800)}" font-size="2.1">{west}–{east}</text>
     </g>
 
