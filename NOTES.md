@@ -26,3 +26,4 @@
 - A longitude is refused if its millidegrees don't fit in 64 bits, which is past about 9e15 degrees.
 - With a moved pole, the captions, the equator and the parallels are those of the new globe, and the footer names the pole.
 - The parts of a tall gore are bands of equal height, to the millidegree, numbered from the north. Coast that runs along a cut is drawn on both.
+- `--out` makes its folder and replaces pages of the same name. It removes nothing, so pages from a run with another page count stay.

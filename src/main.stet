@@ -37,15 +37,21 @@ Pole is FromText {
 
 // Draws the gores of a paper globe as SVG pages.
 data Options {
-  file: cli.FileOrDash?,    // coastlines: "LAT LON" on each line, and a blank line after each coast
-  diameter: Diameter,       // of the ball, in mm unless it ends in cm or in
+  file: cli.FileOrDash?,  // coastlines: "LAT LON" on each line, and a blank line after each coast
+  diameter: Diameter,  // of the ball, in mm unless it ends in cm or in
   gores: gores.Count = 12,  // how many strips go around the ball
-  pole: Pole?,              // the place on the map to put at the top of the globe
-  paper: Paper = :a4,       // the size of a page
+  pole: Pole?,  // the place on the map to put at the top of the globe
+  paper: Paper = :a4,  // the size of a page
+  out: cli.File?,  // save each page as a file in this folder, instead of printing one long SVG
 }
 
 Options is cli.Cli {
-  file as "FILE", diameter as "-d --diameter LENGTH", gores as "-n --gores N", paper as "--paper"
+  file as "FILE",
+  diameter as "-d --diameter LENGTH",
+  gores as "-n --gores N",
+  pole as "--pole LAT,LON",
+  paper as "--paper",
+  out as "-o --out FOLDER"
 }
 
 data Failure { exit_code: u8, message: Text }
@@ -77,10 +83,31 @@ fn read_coastlines(path: Path?) -> List<Coastline> {
   parser.finish()
 }
 
+// The names sort in order, and tell these pages from those that a longer run left in the folder.
+fn page_file_name(page: Int, page_count: Int) -> Text {
+  "page-{(page + 1).zero_pad("{page_count}".size)}-of-{page_count}.svg"
+}
+
+fn write_pages(booklet: Booklet, out: Path?) {
+  page_count = booklet.layout.page_count()
+  folder = out else {
+    io.with_stdout(add => booklet.write_svg(0, page_count, add))
+    return
+  }
+
+  io.make_folders(folder)
+  for page in 0..page_count {
+    io.save_with(
+      "{folder}/{page_file_name(page, page_count)}",
+      fill: add => booklet.write_svg(page, page + 1, add),
+    )
+  }
+}
+
 fn run(options: Options) {
   plan = plan_layout(options)
   booklet = Booklet(plan, options.pole?.place, read_coastlines(options.file?.path()))
-  io.with_stdout(add => booklet.write_svg(0, booklet.layout.page_count(), add)) catch e {
+  write_pages(booklet, options.out?.path()) catch e {
     fail Failure { exit_code: lost_output, message: "the output is incomplete: {e}" }
   }
 }

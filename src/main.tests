@@ -1,5 +1,5 @@
 // These tests run the real main on a simulated machine.
-import server/scenarios { CommandResult, run_command, start_command, write_file }
+import server/scenarios { CommandResult, read_file, run_command, start_command, write_file }
 
 const coast =
   "# A bay across longitude 30, and an islet\n0 20\n20, 40\n40 20  # a cape\n\n-5.25 -365\n"
@@ -107,6 +107,42 @@ test "a mistake is explained, and nothing is printed" with scenarios {
 
     result = run_command(each("coast", "coast -d 0", "coast -d 9 -n 0", "coast -d 9 -n 360001"))
     expect result.exit_code == 2 and result.stdout == ""
+  })
+}
+
+test "--out saves each page as an SVG file of its own" with scenarios {
+  with_tool(() => {
+    expect run_command("coast -d 100 --out globe/pages") == CommandResult {}
+
+    first = read_file("globe/pages/page-1-of-2.svg") else ""
+    second = read_file("globe/pages/page-2-of-2.svg") else ""
+    for page in [first, second] {
+      expect page.contains(`width="210mm" height="297mm"`) and page.ends_with("</svg>\n")
+      expect page.contains(`class="page" transform="translate(0 0)"`)
+      expect gores_in(page).size == 6
+    }
+
+    expect gores_in(second)[0] == gores_in(run_command("coast -d 100").stdout)[6]
+  })
+}
+
+test page_file_name {
+  0, 1  => "page-1-of-1.svg"
+  8, 12 => "page-09-of-12.svg"
+}
+
+test "a bad coastline leaves the saved pages alone" with scenarios {
+  with_tool(() => {
+    write_file("page-1-of-2.svg", "earlier")
+    expect run_command("-d 100 --out .", input: "0 0\n1\n").exit_code == 1
+    expect read_file("page-1-of-2.svg") == "earlier"
+  })
+}
+
+test "pages that can't be saved are reported" with scenarios {
+  with_tool(() => {
+    result = run_command("coast -d 100 --out earth")
+    expect result.exit_code == 3 and result.stderr.starts_with("gores: the output is incomplete: ")
   })
 }
 
