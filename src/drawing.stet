@@ -95,12 +95,35 @@ fn Strip.parallels(self) -> List<Html> {
   lines
 }
 
-// The label stays with the strip once it's cut out, and shows which end is north.
-fn Strip.label(self, text: Str) -> Html {
-  (half_width, y) = @project(F64(@band.north + @band.south) / 2.0, F64(@east()))
-  size = min(2.5, 2.0 * half_width / F64(text.size))
+// Where a label could go: centered on the strip, just above the line at `y`.
+data LabelSpot { y: F64, font_size: F64, half_width: F64 }
+
+fn Strip.label_spot(self, text: Str, twelfths_down: Int) -> LabelSpot {
+  latitude = F64(@band.north) - F64(@band.height() * twelfths_down) / 12.0
+  (room, y) = @project(latitude, F64(@east()))
+  font_size = min(2.5, 2.0 * room / F64(text.size))
+  LabelSpot { y, font_size, half_width: 0.35 * font_size * F64(text.size) }
+}
+
+// Judges by the box around the piece's ends, which is close enough for placing a label.
+fn Strip.runs_through(self, piece: Piece, spot: LabelSpot) -> Bool {
+  (x1, y1) = @project(F64(piece.start.latitude), F64(piece.start.longitude))
+  (x2, y2) = @project(F64(piece.end.latitude), F64(piece.end.longitude))
+  min(x1, x2) <= spot.half_width
+    and max(x1, x2) >= -spot.half_width
+    and min(y1, y2) <= spot.y
+    and max(y1, y2) >= spot.y - 1.5 * spot.font_size
+}
+
+// The label stays with the strip once it's cut out, and shows which end is north. It goes in the
+// clear spot nearest the middle, or in the middle if there's coast in all of them.
+fn Strip.label(self, text: Str, pieces: [Piece]) -> Html {
+  spots = [6, 7, 5, 8, 4, 9, 3].map(twelfths => @label_spot(text, twelfths))
+  spot = spots.first_where(each_spot => not pieces.any(piece => @runs_through(piece, each_spot)))
+    else spots[0]
+  baseline = number(spot.y - spot.font_size / 2.0)
   """
-    <text class="label" y="{number(y - size / 2.0)}" font-size="{number(size)}" fill="#7b8f9c">{text}</text>
+    <text class="label" y="{baseline}" font-size="{number(spot.font_size)}" fill="#7b8f9c">{text}</text>
     """
 }
 
@@ -114,7 +137,7 @@ pub fn Strip.draw(self, label: Str, share: [Piece]) -> Html {
 
   """
     <g fill="none" stroke-linecap="round" stroke-linejoin="round">
-    {@parallels()}{@label(label)}
+    {@parallels()}{@label(label, pieces)}
     {coasts}<path class="outline" d="{@outline_path()}" stroke="black" stroke-width="0.15"/>
     </g>
     """

@@ -38,6 +38,15 @@ test "a part is drawn from its own north end, with only its own coast" {
   expect svg.text().contains(`class="coast" d="M0,0L0,1L0,2"`)
 }
 
+test "a label steps aside for coast, if there's a clear spot" {
+  beside = Piece { gore: 1, start: at(-9, 31), end: at(9, 31) }
+  across = Piece { gore: 1, start: at(2, 30), end: at(2, 60) }
+  all_the_way = Piece { gore: 1, start: at(90, 45), end: at(-90, 45) }
+  expect second_of_twelve.label("2/12", [beside]).text().contains(`y="88.75"`)
+  expect second_of_twelve.label("2/12", [across]).text().contains(`y="103.75"`)
+  expect second_of_twelve.label("2/12", [all_the_way]).text().contains(`y="88.75"`)
+}
+
 test "a long coast loses nothing where it goes on in a new path" {
   pieces = List.filled_by(2500, step => Piece {
     gore: 1,
