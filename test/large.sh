@@ -1,0 +1,23 @@
+#!/bin/sh
+# Runs the built program on a very detailed coast, and on thousands of gores.
+set -e
+
+count() { grep -c "$1" || true; }
+
+# A million points, wandering twenty times around the world.
+awk 'BEGIN {
+  for (i = 0; i < 1000000; i++) printf "%.5f %.5f\n", 85 * sin(i / 7001), i * 0.0072 - 3600
+}' > coast
+
+"$PROGRAM" coast --diameter 100 > usual.svg
+[ "$(count 'class="outline"' < usual.svg)" = 12 ]
+[ "$(grep 'class="coast"' usual.svg | tr -cd L | wc -c)" -ge 999999 ]
+
+"$PROGRAM" coast --diameter 100 --pole 90,45 | cmp - usual.svg
+
+"$PROGRAM" coast --diameter 400 --pole -20,135 --out tipped
+[ "$(cat tipped/*.svg | count 'class="outline"')" = 36 ]
+
+# The equator crosses every one of the gores.
+printf '0 0\n0 120\n0 240\n0 360\n' > equator
+[ "$("$PROGRAM" equator --diameter 10 --gores 3600 | count 'class="coast"')" = 3600 ]
