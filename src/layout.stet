@@ -99,10 +99,14 @@ spec fn Layout.are_apart(self, a: Cell, b: Cell) -> Bool {
   (a.left - b.left).abs() > @cell_width or (a.top - b.top).abs() > @cell_height
 }
 
+pub spec fn Cell.holds(self, gore: Int, part: Int) -> Bool { @gore == gore and @part == part }
+
 // Returns the cells of a page, which counts from 0, in reading order.
 pub fn Layout.cells_on(self, page: Int) -> List<Cell> {
   require 0 <= page < @page_count()
+  claim never panics
   claim result.size > 0
+  claim every cell in result { 0 <= cell.gore < @count and 0 <= cell.part < @parts }
   claim every cell in result { @is_inside_margins(cell) }
   claim every i, a in result {
     every j, b in result { i == j or @are_apart(a, b) }
@@ -117,4 +121,26 @@ pub fn Layout.cells_on(self, page: Int) -> List<Cell> {
     left: margin + spare_width / 2 + place % columns * (@cell_width + gap),
     top: margin + place / columns * (@cell_height + gap),
   })
+}
+
+pub proof fn every_part_is_on_a_page(layout: Layout, gore: Int, part: Int) {
+  require 0 <= gore < layout.count, 0 <= part < layout.parts
+  claim any page in 0..layout.page_count() {
+    any cell in layout.cells_on(page) { cell.holds(gore, part) }
+  }
+
+  position = gore * layout.parts + part
+  cells = layout.cells_on(position / layout.cells_per_page())
+  prove cells[position % layout.cells_per_page()].holds(gore, part)
+}
+
+// Each cell holds a later gore than those before it, or a later part of the same gore. So no part
+// is printed twice, on one page or on two.
+pub proof fn parts_come_once_and_in_order(layout: Layout, page: Int, later_page: Int) {
+  require 0 <= page <= later_page < layout.page_count()
+  claim every i, a in layout.cells_on(page) {
+    every j, b in layout.cells_on(later_page) {
+      if page < later_page or i < j { a.gore < b.gore or (a.gore == b.gore and a.part < b.part) }
+    }
+  }
 }
