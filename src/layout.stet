@@ -25,6 +25,11 @@ fn circumference(diameter: Length) -> Int { (diameter * 355).ceil_div(113) }
 
 // Returns the length of paper that spans an angle along the equator or a gore's center line.
 pub fn arc_length(diameter: Length, millidegrees: gores.Meridian) -> Int {
+  // It's never short of the true length, and is over by under 2 micrometers and a ten-millionth.
+  // Pi is between 3.14159265 and 3.14159266.
+  claim result * 360_000 * 100_000_000 >= diameter * millidegrees * 314_159_266
+  claim (result - 2) * 360_000 * 100_000_000 < diameter * millidegrees * (314_159_265 + 31)
+
   (circumference(diameter) * millidegrees).ceil_div(full_turn)
 }
 
@@ -43,6 +48,7 @@ pub type Layout {
   claim 0 < @cell_height <= @paper.usable_height()
 
 pub fn Layout.new(paper: Paper, count: Count, diameter: Length) -> Layout {
+  claim never panics
   claim if succeeds {
     result.paper == paper and result.count == count and result.diameter == diameter
   }
@@ -60,6 +66,12 @@ pub fn Layout.new(paper: Paper, count: Count, diameter: Length) -> Layout {
       arc_length(diameter, bands.band_of(result.parts, part).height()) + caption_height
         <= result.cell_height
     }
+  }
+
+  // With one part fewer, the tallest wouldn't fit.
+  claim if succeeds and result.parts > 1 {
+    arc_length(diameter, half_turn.ceil_div(result.parts - 1)) + caption_height
+      > paper.height - 2 * margin - footer_height
   }
 
   gore_width = arc_length(diameter, full_turn.ceil_div(count))
