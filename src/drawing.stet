@@ -129,7 +129,7 @@ fn Strip.label(self, text: Str, pieces: [Piece]) -> Html {
 
 // `share` is the coast of the whole gore.
 pub fn Strip.draw(self, label: Str, share: [Piece]) -> Html {
-  pieces = share.filter_map(piece => @band.trim(piece))
+  pieces = @band.trim_share(share)
   coasts: List<Html> = pieces.chunks(pieces_per_path).map(chunk => """
     <path class="coast" d="{@coast_path(chunk)}" stroke="#17405c" stroke-width="0.3"/>
 

@@ -2,8 +2,9 @@
 import ./gores { Count, edge, full_turn }
 import ./points { Latitude, Point, Run, half_turn, is_same_place, run_between }
 
-// A straight stretch of coast within one gore. Its longitudes are from 0 to the full turn.
+// A straight stretch of coast within one gore.
 pub data Piece { gore: Int, start: Point, end: Point }
+  where 0 <= start.longitude <= full_turn and 0 <= end.longitude <= full_turn
 
 pub spec fn is_inside_its_gore(count: Count, piece: Piece) -> Bool {
   0 <= piece.gore < count
