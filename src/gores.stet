@@ -37,6 +37,11 @@ pub fn index_of(count: Count, longitude: Int) -> Int {
   longitude.floor_mod(full_turn) * count / full_turn
 }
 
+pub proof fn edges_are_in_order(count: Count, a: Int, b: Int) {
+  require 0 <= a <= count, 0 <= b <= count
+  claim (edge(count, a) - edge(count, b)).sign() == (a - b).sign()
+}
+
 // A meridian is in one gore only, unless it's the edge between that gore and the one to its west.
 pub proof fn gores_share_only_edges(count: Count, index: Int, meridian: Int) {
   require 0 <= index < count, 0 <= meridian < full_turn

@@ -24,6 +24,7 @@ pub type Run = Int where -half_turn <= it <= half_turn
 // A segment goes the short way around. If both ways are as long, it goes the way it was written.
 pub fn run_between(start: Point, end: Point) -> Run {
   claim (start.longitude + result - end.longitude).floor_mod(full_turn) == 0
+  claim if result.abs() == half_turn { (result > 0) == (end.longitude > start.longitude) }
 
   east =
     (end.longitude.floor_mod(full_turn) - start.longitude.floor_mod(full_turn)).floor_mod(full_turn)
