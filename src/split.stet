@@ -156,6 +156,15 @@ pub fn split_segment(count: Count, start: Point, end: Point) -> List<Piece> {
 
     covered += room
     latitude = latitude_along(start.latitude, end.latitude, span, covered)
+
+    // These two steps save the prover a long search.
+    prove distance_to(start, end, exit) == covered
+    prove is_stretch_of(
+      Piece { gore, start: here, end: Point { latitude, longitude: exit } },
+      start,
+      end,
+    )
+
     pieces.push(Piece { gore, start: here, end: Point { latitude, longitude: exit } })
     gore = (gore + direction).floor_mod(count)
     here = Point { latitude, longitude: edge(count, if is_westward { gore + 1 } else { gore }) }
