@@ -41,9 +41,17 @@ fn sample(rotation: Quat<F64>, latitude: F64, longitude: F64) -> Sample {
   Sample { latitude, longitude, moved }
 }
 
+// A point moves to the same place however many turns east or west the coast took to get to it.
+fn sample_at(rotation: Quat<F64>, point: Point) -> Sample {
+  sample(rotation, F64(point.latitude), F64(point.longitude.floor_mod(full_turn)))
+}
+
 // Adds the points after `start`, up to and including `end`. Close to a new pole, a short step
 // sweeps through many meridians, so the steps there get shorter, down to a millidegree.
 fn follow(rotation: Quat<F64>, start: Sample, end: Sample, edit moved: Coastline) {
+  claim moved.has(end.moved)
+  claim every point in old moved { moved.has(point) }
+
   step = max((end.latitude - start.latitude).abs(), (end.longitude - start.longitude).abs())
   sweep = run_between(start.moved, end.moved).abs()
   if step <= 1.0 or (step <= F64(max_step) and sweep <= max_step) {
@@ -59,13 +67,19 @@ fn follow(rotation: Quat<F64>, start: Sample, end: Sample, edit moved: Coastline
 }
 
 fn move_coastline(rotation: Quat<F64>, coastline: [Point]) -> Coastline {
+  claim every point in coastline { result.has(sample_at(rotation, point).moved) }
+
   var previous = coastline.first() else return []
-  var start = sample(rotation, F64(previous.latitude), F64(previous.longitude.floor_mod(full_turn)))
+  var start = sample_at(rotation, previous)
   var moved: Coastline = [start.moved]
-  for point in coastline[1..] {
+  for at in 1..coastline.size {
+    invariant every point in coastline[..at] { moved.has(sample_at(rotation, point).moved) }
+
+    point = coastline[at]
+
     // Longitudes keep counting past a full turn, so that halfway between two is on the segment.
     longitude = start.longitude + F64(run_between(previous, point))
-    end = sample(rotation, F64(point.latitude), longitude)
+    end = Sample { ..sample_at(rotation, point), longitude }
     follow(rotation, start, end, edit moved)
     previous = point
     start = end
@@ -74,8 +88,20 @@ fn move_coastline(rotation: Quat<F64>, coastline: [Point]) -> Coastline {
   moved
 }
 
+// Returns where a point lies on a globe that has `pole` at its top.
+pub fn move_point(pole: Point, point: Point) -> Point {
+  sample_at(rotation_to_top(pole), point).moved
+}
+
 // Returns the coastlines as they lie on a globe that has `pole` at its top.
 pub fn move_pole(pole: Point, coastlines: [Coastline]) -> List<Coastline> {
+  claim result.size == coastlines.size
+  claim every at, coastline in coastlines {
+    every point in coastline {
+      if move_point(pole, point) returns place { result[at].has(place) }
+    }
+  }
+
   rotation = rotation_to_top(pole)
   coastlines.map(coastline => move_coastline(rotation, coastline))
 }

@@ -2,8 +2,6 @@ fn at(latitude: Int, longitude: Int) -> Point {
   Point { latitude: latitude * 1000, longitude: longitude * 1000 }
 }
 
-fn move_point(pole: Point, point: Point) -> Point { move_pole(pole, [[point]])[0][0] }
-
 fn radians(millidegrees: Int) -> F64 { (F64(millidegrees % 360_000) / 1000.0).to_radians() }
 
 // The angle between two places in millidegrees, by the haversine formula.
@@ -22,6 +20,10 @@ test move_point {
   at(60, -690), at(0, 390) => at(30, 30)
   at(-90, 0), at(20, 30)   => at(-20, 150)
   at(-90, 90), at(20, 30)  => at(-20, -30)
+}
+
+test "an islet is still one point" (pole: Point, islet: Point) {
+  expect move_pole(pole, [[islet]]) == [[move_point(pole, islet)]]
 }
 
 test "the chosen place goes to the top" (pole: Point) {
