@@ -6,7 +6,7 @@ import ./bands { Band }
 import ./gores { Count, edge, full_turn }
 import ./lengths { Length, mm }
 import ./points { Point, quarter_turn }
-import ./split { Piece }
+import ./split { Piece, is_inside_its_gore }
 
 // A straight line on the map is a curve on a gore, so it's drawn in steps of at most one degree.
 const max_step = 1000
@@ -127,9 +127,15 @@ fn Strip.label(self, text: Str, pieces: [Piece]) -> Html {
     """
 }
 
-// `share` is the coast of the whole gore.
-pub fn Strip.draw(self, label: Str, share: [Piece]) -> Html {
-  pieces = @band.trim_share(share)
+pub fn Strip.draw(self, label: Str, pieces: [Piece]) -> Html {
+  // Coast outside the outline would be cut off, or would run into a neighbor.
+  proved require every piece in pieces {
+    piece.gore == @gore
+      and is_inside_its_gore(@count, piece)
+      and @band.has(piece.start)
+      and @band.has(piece.end)
+  }
+
   coasts: List<Html> = pieces.chunks(pieces_per_path).map(chunk => """
     <path class="coast" d="{@coast_path(chunk)}" stroke="#17405c" stroke-width="0.3"/>
 

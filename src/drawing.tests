@@ -34,7 +34,8 @@ test "a part is drawn from its own north end, with only its own coast" {
   strip = Strip { ..second_of_twelve, band: Band { north: 0, south: -2000 } }
   expect strip.outline_path() == "M-15,0L-14.998,1L-14.991,2L14.991,2L14.998,1L15,0Z"
 
-  svg = strip.draw("2b", [Piece { gore: 1, start: at(50, 45), end: at(-50, 45) }])
+  share = [Piece { gore: 1, start: at(50, 45), end: at(-50, 45) }]
+  svg = strip.draw("2b", strip.band.trim_share(share))
   expect svg.text().contains(`class="coast" d="M0,0L0,1L0,2"`)
 }
 

@@ -1,4 +1,6 @@
 // Puts the drawn gores on SVG pages, with captions and a footer.
+part proofs/pages
+
 import markup
 import ./bands
 import ./drawing { Strip }
@@ -7,22 +9,98 @@ import ./layout { Cell, Layout, caption_height, margin }
 import ./lengths { in_millimeters, mm }
 import ./points { Coastline, Point, half_turn, in_degrees, quarter_turn }
 import ./poles
-import ./shares { share_out }
-import ./split { Piece }
+import ./shares { reach, seams_meet, share_out }
+import ./split { Piece, is_inside_its_gore }
 
 const ruler_length = 50 * mm
 
 // A globe that's ready to print. The pages depend on nothing else.
 pub type Booklet { pub readonly layout: Layout, moved_pole: Point?, shares: List<List<Piece>> }
-
-pub fn Booklet.new(layout: Layout, pole: Point?, coastlines: [Coastline]) -> Booklet {
-  // Even a rotation by nothing would add points to long segments, so the usual pole skips it.
-  if pole is some(place) and place.latitude != quarter_turn {
-    shares = share_out(layout.count, poles.move_pole(place, coastlines))
-    return Booklet { layout, moved_pole: place, shares }
+  claim @shares.size == @layout.count
+  claim every gore, share in @shares {
+    every piece in share {
+      piece.gore == gore and is_inside_its_gore(@layout.count, piece)
+    }
   }
 
-  Booklet { layout, moved_pole: none, shares: share_out(layout.count, coastlines) }
+// Returns the coast that's drawn in a cell.
+fn Booklet.coast_in(self, cell: Cell) -> List<Piece> {
+  require 0 <= cell.gore < @layout.count, 0 <= cell.part < @layout.parts
+  claim never panics
+
+  // A part has its stretch of every piece, even of one that only passes through it.
+  claim every piece in @shares[cell.gore] {
+    if bands.band_of(@layout.parts, cell.part).trim(piece) is some(kept) { result.has(kept) }
+  }
+
+  bands.band_of(@layout.parts, cell.part).trim_share(@shares[cell.gore])
+}
+
+// Whether some page has a part of `gore` whose coast reaches `point`.
+spec fn Booklet.prints_on(self, gore: Int, point: Point) -> Bool {
+  opaque
+  any page in 0..@layout.page_count() {
+    any cell in @layout.cells_on(page) { cell.gore == gore and reach(@coast_in(cell), point) }
+  }
+}
+
+spec fn Booklet.prints(self, point: Point) -> Bool {
+  any gore in 0..@layout.count { @prints_on(gore, point) }
+}
+
+spec fn Booklet.keeps_seams(self, coastlines: [Coastline]) -> Bool {
+  every coastline in coastlines {
+    every at in 1..coastline.size {
+      seams_meet(@layout.count, @shares, coastline[at - 1], coastline[at])
+    }
+  }
+}
+
+// `coastlines` are as they lie on the globe, after any move of the pole.
+fn Booklet.of(layout: Layout, moved_pole: Point?, coastlines: [Coastline]) -> Booklet {
+  claim result.layout == layout and result.moved_pole == moved_pole
+  claim every coastline in coastlines {
+    every point in coastline { result.prints(point) }
+  }
+
+  claim result.keeps_seams(coastlines)
+
+  booklet = Booklet { layout, moved_pole, shares: share_out(layout.count, coastlines) }
+  prove every coastline in coastlines {
+    every point in coastline { booklet.prints(point) }
+  } by {
+    a_shared_point_is_printed(booklet, point)
+  }
+
+  booklet
+}
+
+pub fn Booklet.new(layout: Layout, pole: Point?, coastlines: [Coastline]) -> Booklet {
+  claim result.layout == layout
+
+  // No point is lost on the way to the pages, whether or not the pole is moved.
+  claim every coastline in coastlines {
+    every point in coastline {
+      if pole is some(top) and top.latitude < 90_000 {
+        if poles.move_point(top, point) returns place { result.prints(place) }
+      } else {
+        result.prints(point)
+      }
+    }
+  }
+
+  claim if pole is some(top) and top.latitude < 90_000 {
+    if poles.move_pole(top, coastlines) returns moved { result.keeps_seams(moved) }
+  } else {
+    result.keeps_seams(coastlines)
+  }
+
+  // Even a rotation by nothing would add points to long segments, so the usual pole skips it.
+  if pole is some(place) and place.latitude != quarter_turn {
+    return Booklet.of(layout, place, poles.move_pole(place, coastlines))
+  }
+
+  Booklet.of(layout, none, coastlines)
 }
 
 pub proof fn the_usual_pole_changes_nothing(layout: Layout, pole: Point, coastlines: [Coastline]) {
@@ -58,7 +136,7 @@ fn Booklet.draw_cell(self, cell: Cell) -> Html {
   caption_top = @layout.cell_height - caption_height
   """
     <g class="gore" transform="translate({x} {in_millimeters(cell.top)})" text-anchor="middle">
-    {strip.draw(label, @shares[cell.gore])}
+    {strip.draw(label, @coast_in(cell))}
     <text y="{in_millimeters(caption_top + 4500)}" font-size="2.8">Gore {cell.gore + 1}{part}</text>
     <text y="{in_millimeters(caption_top + 7800)}" font-size="2.1">{west}–{east}</text>
     </g>

@@ -5,7 +5,7 @@ import ./gores { Count }
 import ./points { Coastline, Point, is_same_place }
 import ./split { Piece, crosses_west_edge, is_inside_its_gore, meet_at_crossing, split_segment }
 
-spec fn reach(pieces: [Piece], point: Point) -> Bool {
+pub spec fn reach(pieces: [Piece], point: Point) -> Bool {
   any piece in pieces {
     is_same_place(piece.start, point) or is_same_place(piece.end, point)
   }
