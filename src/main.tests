@@ -86,6 +86,19 @@ test "a moved pole draws a place where the tipped globe has it" with scenarios {
   })
 }
 
+test "--pole takes the latitude first, and the footer names it" with scenarios {
+  with_tool(() => {
+    (pole, name, point, place) = each(
+      ("60,30", "60°N 30°E", "0 30", "30 30"),
+      ("0,-90", "0° 90°W", "-30 -90", "60 -90"),
+      ("-33.9,511.2", "33.9°S 151.2°E", "90 0", "-33.9 -28.8"),
+    )
+    tipped = run_command("-d 300 --pole {pole}", input: point).stdout
+    expect tipped.contains("12 gores, pole at {name}<")
+    expect tipped.replace(", pole at {name}", "") == run_command("-d 300", input: place).stdout
+  })
+}
+
 test "a pole that isn't a place is refused" with scenarios {
   with_tool(() => {
     expect run_command("coast -d 100 --pole {each("91,0", "45", "north,0")}") == refused(

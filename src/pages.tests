@@ -1,6 +1,7 @@
 // These tests read the finished SVG back, as someone with a ruler would, and turn what's drawn into
 // places on the ball. They share no geometry with the program.
 import math { pi }
+import vectors { Vec3, vec3 }
 import ./layout { Paper }
 import ./points { Latitude }
 
@@ -31,23 +32,36 @@ fn printed(booklet: Booklet) -> Text {
 
 fn strips_in(svg: Str) -> List<Str> { copy svg.split_text(`<g class="gore"`).list()[1..] }
 
-// Returns the corners of a strip's coast, where they land once it's glued on. The strip is the
-// one at `position` in the printed order.
-fn coast_marks(layout: Layout, position: Int, strip: Str) -> List<Mark> {
-  mm_per_degree = pi * F64(layout.diameter) / 1000.0 / 360.0
-  top = 90.0 - 180.0 * F64(position % layout.parts) / F64(layout.parts)
-  center = 360.0 * (F64(position / layout.parts) + 0.5) / F64(layout.count)
-
-  var marks = List<Mark>()
+// Returns the corners of each stroke of a strip's coast. The pen lifts between strokes.
+fn strokes_in(strip: Str) -> List<List<(F64, F64)>> {
+  var strokes = List<List<(F64, F64)>>()
   for line in strip.lines().filter(each_line => each_line.contains(`class="coast"`)) {
-    for (x, y) in corners(between(line, ` d="`, `"`)) {
-      latitude = top - y / mm_per_degree
-      shrinkage = max(latitude.to_radians().cos(), 1e-9)
-      marks.push(Mark { latitude, longitude: center + x / mm_per_degree / shrinkage })
+    for stroke in between(line, ` d="M`, `"`).split('M') { strokes.push(corners(stroke)) }
+  }
+
+  strokes
+}
+
+// Returns the strokes of all the coast, where they land once the strips are glued on in the printed
+// order.
+fn glued_strokes(booklet: Booklet) -> List<List<Mark>> {
+  layout = booklet.layout
+  mm_per_degree = pi * F64(layout.diameter) / 1000.0 / 360.0
+
+  var glued = List<List<Mark>>()
+  for position, strip in strips_in(printed(booklet)) {
+    top = 90.0 - 180.0 * F64(position % layout.parts) / F64(layout.parts)
+    center = 360.0 * (F64(position / layout.parts) + 0.5) / F64(layout.count)
+    for stroke in strokes_in(strip) {
+      glued.push(stroke.map(((x, y)) => {
+        latitude = top - y / mm_per_degree
+        shrinkage = max(latitude.to_radians().cos(), 1e-9)
+        Mark { latitude, longitude: center + x / mm_per_degree / shrinkage }
+      }))
     }
   }
 
-  marks
+  glued
 }
 
 // Whether two places are within 0.003 degrees, which allows for rounding the edges of gores and
@@ -68,14 +82,109 @@ test "every point is drawn at its place on the ball" (
   coastline: ShortCoast,
 ) {
   layout = Layout(:a4, count, diameter * mm)
-  svg = printed(Booklet(layout, none, [coastline]))
-  var marks = List<Mark>()
-  for position, strip in strips_in(svg) { marks.append(coast_marks(layout, position, strip)) }
+  marks = glued_strokes(Booklet(layout, none, [coastline])).flat_map(stroke => stroke)
 
   for point in coastline {
     (latitude, longitude) = (F64(point.latitude) / 1000.0, F64(point.longitude % 360_000) / 1000.0)
     expect marks.any(mark => is_at(mark, latitude, longitude))
   }
+}
+
+fn mark_of(point: Point) -> Mark {
+  Mark {
+    latitude: F64(point.latitude) / 1000.0,
+    longitude: F64(point.longitude % 360_000) / 1000.0,
+  }
+}
+
+// Returns where a place goes when `pole` slides up its own meridian to the top of the ball.
+fn tipped(pole: Point?, place: Mark) -> Mark {
+  top = mark_of(pole else return place)
+  from_meridian = position_of(Mark { ..place, longitude: place.longitude - top.longitude })
+  angle = (90.0 - top.latitude).to_radians()
+  x = from_meridian.x * angle.cos() - from_meridian.z * angle.sin()
+  z = from_meridian.x * angle.sin() + from_meridian.z * angle.cos()
+  y = from_meridian.y
+  Mark {
+    latitude: z.atan2((x * x + y * y).sqrt()).to_degrees(),
+    longitude: top.longitude + y.atan2(x).to_degrees(),
+  }
+}
+
+// The ball is 360 around, so that short distances are in degrees.
+fn position_of(mark: Mark) -> Vec3<F64> {
+  (up, around) = (mark.latitude.to_radians(), mark.longitude.to_radians())
+  vec3(up.cos() * around.cos(), up.cos() * around.sin(), up.sin()) * (180.0 / pi)
+}
+
+fn distance(a: Mark, b: Mark) -> F64 { (position_of(a) - position_of(b)).length() }
+
+test "with a moved pole, every point is drawn where the tipped ball has it" (
+  count: GoreCount,
+  diameter: Millimeters,
+  pole: Point,
+  coastline: ShortCoast,
+) {
+  layout = Layout(:a4, count, diameter * mm)
+  marks = glued_strokes(Booklet(layout, pole, [coastline])).flat_map(stroke => stroke)
+  for point in coastline {
+    place = tipped(pole, mark_of(point))
+    expect marks.any(mark => distance(mark, place) <= 0.003)
+  }
+}
+
+// Returns places along a segment, at most a degree apart.
+fn places_along(start: Point, end: Point) -> List<Mark> {
+  (from, to) = (mark_of(start), mark_of(end))
+  var east = (end.longitude % 360_000 - start.longitude % 360_000).floor_mod(360_000)
+  if east > 180_000 or (east == 180_000 and end.longitude < start.longitude) { east -= 360_000 }
+
+  List.filled_by(181, step => Mark {
+    latitude: from.latitude + (to.latitude - from.latitude) * F64(step) / 180.0,
+    longitude: from.longitude + F64(east) / 1000.0 * F64(step) / 180.0,
+  })
+}
+
+// Whether a position is within 0.015 degrees of a line. That allows for rounding, and for the sag
+// of steps of a degree, which is up to 0.005 in each of the tipping, the drawing and the measuring.
+fn is_along(line: [Vec3<F64>], position: Vec3<F64>) -> Bool {
+  for at in 1..line.size {
+    (step, offset) = (line[at] - line[at - 1], position - line[at - 1])
+    fraction = (offset.dot(step) / max(step.dot(step), 1e-18)).clamp(0.0, 1.0)
+    if (offset - step * fraction).length() <= 0.015 { return true }
+  }
+
+  false
+}
+
+fn expect_drawn_whole(layout: Layout, pole: Point?, start: Point, end: Point) {
+  segment = places_along(start, end).map(place => position_of(tipped(pole, place)))
+  strokes =
+    glued_strokes(Booklet(layout, pole, [[start, end]])).map(stroke => stroke.map(position_of))
+  for position in segment { expect strokes.any(stroke => is_along(stroke, position)) }
+  for stroke in strokes {
+    for position in stroke { expect is_along(segment, position) }
+  }
+}
+
+test "all of a segment is drawn, and nothing else" (
+  count: GoreCount,
+  diameter: Millimeters,
+  pole: Point?,
+  start: Point,
+  end: Point,
+) {
+  expect_drawn_whole(Layout(:a4, count, diameter * mm), pole, start, end)
+}
+
+test "a segment over or beside a moved pole is drawn whole" {
+  pole = Point { latitude: each(-33_900, 0, 66_500), longitude: 151_200 }
+  meridian = pole.longitude + each(0, 1, -40, 3000)
+  (start, end) = (
+    Point { latitude: -80_000, longitude: meridian },
+    Point { latitude: 85_000, longitude: meridian },
+  )
+  expect_drawn_whole(Layout(:a4, 11, 400 * mm), pole, start, end)
 }
 
 test "a coast around the world meets itself across every seam" (
