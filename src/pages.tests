@@ -209,6 +209,92 @@ test "a coast around the world meets itself across every seam" (
   }
 }
 
+fn outline_of(strip: Str) -> List<(F64, F64)> {
+  corners(between(strip, `class="outline" d="`, `"`))
+}
+
+fn height_of(strip: Str) -> F64 {
+  outline_of(strip).map(corner => corner.1).max_by(y => y) else 0.0
+}
+
+// Returns the strokes of a gore whose parts have been laid end to end, with y from the north pole.
+fn joined_strokes(parts: [Str]) -> List<List<(F64, F64)>> {
+  var joined = List<List<(F64, F64)>>(), top = 0.0
+  for part in parts {
+    for stroke in strokes_in(part) { joined.push(stroke.map(((x, y)) => (x, top + y))) }
+    top += height_of(part)
+  }
+
+  joined
+}
+
+// These take from 2 to 5 parts on A4.
+type LargeGlobe = Int where 170 <= it <= 700
+type NarrowGores = Int where 12 <= it <= 17
+
+fn expect_seams_to_meet(count: Int, diameter: Int, latitudes: (Latitude, Latitude, Latitude)) {
+  heights = [latitudes.0, latitudes.1, latitudes.2, latitudes.0]
+  ring = List.filled_by(4, at => Point { latitude: heights[at], longitude: 120_000 * at })
+  layout = Layout(:a4, count, diameter * mm)
+  strips = strips_in(printed(Booklet(layout, none, [ring])))
+  expect layout.parts > 1 and strips.size == count * layout.parts
+
+  coasts = strips.chunks(layout.parts).map(parts => joined_strokes(parts))
+  mm_per_degree = pi * F64(diameter) / 360.0
+  for gore in 0..count {
+    // This is where the ring crosses the gore's west edge.
+    (leg, along) = (3 * gore / count, F64(3 * gore % count) / F64(count))
+    latitude = (F64(heights[leg]) + F64(heights[leg + 1] - heights[leg]) * along) / 1000.0
+    y = (90.0 - latitude) * mm_per_degree
+    x = 180.0 / F64(count) * latitude.to_radians().cos() * mm_per_degree
+    slack = 0.003 * mm_per_degree
+
+    arriving = coasts[(gore + count - 1) % count]
+      .map(stroke => stroke[stroke.size - 1])
+      .filter(tip => (tip.0 - x).abs() <= slack and (tip.1 - y).abs() <= slack)
+    leaving = coasts[gore].map(stroke => stroke[0]).filter(tip => (tip.0 + x).abs() <= slack)
+
+    // The two tips are at the very same height, but for the error in adding up floats.
+    expect arriving.any(west => leaving.any(east => (west.1 - east.1).abs() < 1e-9))
+  }
+}
+
+test "a coast meets itself across every seam of gores that are in parts" (
+  count: NarrowGores,
+  diameter: LargeGlobe,
+  latitudes: (Latitude, Latitude, Latitude),
+) {
+  expect_seams_to_meet(count, diameter, latitudes)
+}
+
+test "a coast meets itself where a seam crosses a cut" {
+  // The cuts are on the equator at 300 mm, and at 30° north and south at 400 mm.
+  latitudes = each((0, 0, 0), (30_000, -30_000, 30_000), (60_000, -60_000, 1), (90_000, 0, -90_000))
+  expect_seams_to_meet(12, each(300, 400), latitudes)
+}
+
+test "an island has no loose end once it's glued on, wherever the pole is" (
+  count: NarrowGores,
+  diameter: LargeGlobe,
+  pole: Point?,
+  capes: (Point, Point, Point),
+) {
+  island: Coastline = [capes.0, capes.1, capes.2, capes.0]
+  strokes = glued_strokes(Booklet(Layout(:a4, count, diameter * mm), pole, [island]))
+  expect strokes.size > 0
+  for at, stroke in strokes {
+    (first, last) = (stroke[0], stroke[stroke.size - 1])
+    if distance(first, last) <= 0.003 { continue }
+
+    // Coast along a cut is drawn twice, so a tip may meet the middle of another stroke.
+    for tip in [first, last] {
+      expect (strokes[..at] + strokes[at + 1..]).any(
+        other => other.any(mark => distance(mark, tip) <= 0.003)
+      )
+    }
+  }
+}
+
 test "the outlines are inside the margins, and add up to the ball's girth" (
   paper: Paper,
   count: GoreCount,
@@ -218,13 +304,12 @@ test "the outlines are inside the margins, and add up to the ball's girth" (
   var total_height = 0.0
   for strip in strips_in(printed(Booklet(layout, none, []))) {
     (left, top) = corners(between(strip, "translate(", ")").replace(" ", ","))[0]
-    outline = corners(between(strip, `class="outline" d="`, `"`))
-    for (x, y) in outline {
+    for (x, y) in outline_of(strip) {
       expect 10.0 <= left + x + 0.001 and left + x - 0.001 <= F64(paper.width) / 1000.0 - 10.0
       expect 10.0 <= top + y <= F64(paper.height) / 1000.0 - 10.0
     }
 
-    total_height += outline.map(corner => corner.1).max_by(y => y) else 0.0
+    total_height += height_of(strip)
   }
 
   // Each gore runs from pole to pole, which is half the way around.
