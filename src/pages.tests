@@ -24,9 +24,11 @@ fn corners(path: Str) -> List<(F64, F64)> {
   })
 }
 
-fn printed(booklet: Booklet) -> Text {
+fn printed(booklet: Booklet) -> Text { printed_pages(booklet, 0, booklet.layout.page_count()) }
+
+fn printed_pages(booklet: Booklet, first: Int, end: Int) -> Text {
   var svg = List<u8>()
-  booklet.write_svg(0, booklet.layout.page_count(), bytes => svg.extend(bytes))
+  booklet.write_svg(first, end, bytes => svg.extend(bytes))
   svg.into_text() else panic("the SVG isn't UTF-8")
 }
 
@@ -314,4 +316,152 @@ test "the outlines are inside the margins, and add up to the ball's girth" (
 
   // Each gore runs from pole to pole, which is half the way around.
   expect (2.0 * total_height / F64(count) - pi * F64(diameter)).abs() <= 0.003
+}
+
+// The standard sizes, in millimeters.
+table sheet_size(paper: Paper) -> (F64, F64) {
+  :a4      => (210.0, 297.0)
+  :a3      => (297.0, 420.0)
+  :letter  => (215.9, 279.4)
+  :tabloid => (279.4, 431.8)
+}
+
+fn pages_in(svg: Str) -> List<Str> { copy svg.split_text(`<g class="page"`).list()[1..] }
+
+// Returns how far the first group in some markup is moved. It fails on one that's also scaled.
+fn offset_of(group: Str) -> (F64, F64) {
+  (x, y) = between(group, `transform="translate(`, `)"`).cut(' ')
+  (to_number(x), to_number(y else ""))
+}
+
+test "a unit is a millimeter, and each page prints on one sheet with no scaling" {
+  paper = each(Paper.all)
+  (width, height) = sheet_size(paper)
+  booklet = Booklet(Layout(paper, 12, 300 * mm), none, [])
+  page_count = booklet.layout.page_count()
+  expect page_count >= 3
+
+  // The whole booklet is what's printed, and a single page is what --out saves.
+  (first, end) = each((0, page_count), (0, 1), (page_count - 1, page_count))
+  svg = printed_pages(booklet, first, end)
+  total = (height * F64(end - first)).round_to(1)
+  expect svg.starts_with(
+    `<svg xmlns="http://www.w3.org/2000/svg" `
+      + "width=\"{width}mm\" height=\"{total}mm\" viewBox=\"0 0 {width} {total}\" "
+  )
+  expect svg.count("<style>") == 1
+  expect between(svg, "<style>", "</style>") == "@page \{ size: {width}mm {height}mm; margin: 0 }"
+  for transform in svg.split_text(`transform="`).list()[1..] {
+    expect transform.starts_with("translate(") and transform.cut('"').0.count("(") == 1
+  }
+
+  pages = pages_in(svg)
+  expect pages.size == end - first
+  for at, page in pages {
+    expect offset_of(page) == (0.0, (height * F64(at)).round_to(1))
+    expect page.contains(">Page {first + at + 1} of {page_count} ")
+  }
+}
+
+test "every page has a line that's 50 mm long, inside the margins and below the gores" (
+  paper: Paper,
+  count: GoreCount,
+  diameter: Millimeters,
+) {
+  (width, height) = sheet_size(paper)
+  for page in pages_in(printed(Booklet(Layout(paper, count, diameter * mm), none, []))) {
+    footer = page.cut_text("<g transform").1 else panic("a page has no footer")
+    expect footer.contains(">This line is 50 mm at true size<")
+
+    // The line has a tick at each end.
+    path = between(footer, `<path d="M`, "/>")
+    left = to_number(path.cut(',').0)
+    expect path == "{left},-1.5v1.5h50v-1.5\" fill=\"none\" stroke=\"black\" stroke-width=\"0.15\""
+
+    (x, y) = offset_of("transform{footer}")
+    expect 10.0 <= x + left and x + left + 50.0 <= width - 9.999 and y <= height - 10.0
+    for strip in strips_in(page) { expect offset_of(strip).1 + height_of(strip) + 9.0 < y - 3.0 }
+  }
+}
+
+// The upright rectangle around a strip's outline and the 9 mm for its caption, on its page.
+data Extent { left: F64, right: F64, top: F64, bottom: F64 }
+
+fn extent_of(strip: Str) -> Extent {
+  (x, y) = offset_of(strip)
+  across = outline_of(strip).map(corner => x + corner.0)
+  Extent {
+    left: across.min_by(value => value) else x,
+    right: across.max_by(value => value) else x,
+    top: y,
+    bottom: y + height_of(strip) + 9.0,
+  }
+}
+
+type AnyGores = Int where 8 <= it <= 30
+type AnyGlobe = Int where 5 <= it <= 450
+
+test "each part of each gore is printed once, under its own name and clear of the others" (
+  paper: Paper,
+  count: AnyGores,
+  diameter: AnyGlobe,
+) {
+  layout = Layout(paper, count, diameter * mm)
+  (width, height) = sheet_size(paper)
+  var labels = List<Text>(), expected = List<Text>()
+  for page in pages_in(printed(Booklet(layout, none, []))) {
+    extents = strips_in(page).map(strip => extent_of(strip))
+    for at, a in extents {
+      expect 9.999 <= a.left
+        and a.right <= width - 9.999
+        and 10.0 <= a.top
+        and a.bottom <= height - 10.0
+      for b in extents[..at] { expect a.left > b.right + 2.0 or a.top > b.bottom + 2.0 }
+    }
+
+    for strip in strips_in(page) {
+      labels.push(between(between(strip, `class="label"`, "/text>"), ">", "<"))
+    }
+  }
+
+  for gore in 1..=count {
+    for part in 1..=layout.parts {
+      expected.push(
+        if layout.parts == 1 { "{gore}/{count}" } else { "{gore}/{count}, part {part}" }
+      )
+    }
+  }
+
+  expect labels == expected
+}
+
+test "the outlines and the parallels are as wide as their share of the ball" (
+  count: GoreCount,
+  diameter: Millimeters,
+) {
+  layout = Layout(:a4, count, diameter * mm)
+  mm_per_degree = pi * F64(diameter) / 360.0
+  for parts in strips_in(printed(Booklet(layout, none, []))).chunks(layout.parts) {
+    var top = 0.0, parallels = List<Int>()
+    for part in parts {
+      var on_edge = outline_of(part)
+      for line in part.lines().filter(each_line => each_line.contains(`class="parallel"`)) {
+        [west, east] = corners(between(line, ` d="`, `"`)) else panic("a parallel has two ends")
+        expect west == (-east.0, east.1)
+        on_edge.push(east)
+        parallels.push(((top + east.1) / mm_per_degree * 100.0).round().to_int_clamped(0, 18_000))
+      }
+
+      for (x, y) in on_edge {
+        half_width = 180.0 / F64(count) * ((top + y) / mm_per_degree).to_radians().sin()
+        expect (x.abs() / mm_per_degree - half_width).abs() <= 0.002
+      }
+
+      top += height_of(part)
+    }
+
+    // They're every 15 degrees from the north pole, but for where the gore is cut.
+    every_15 = List.filled_by(11, at => 1500 * (at + 1))
+    expect parallels.sorted() == every_15.filter(down => down * layout.parts % 18_000 != 0)
+  }
 }
