@@ -25,6 +25,14 @@ test "the pen lifts only between pieces that don't join" {
   expect second_of_twelve.coast_path(pieces) == "M0,90L0,89L0,88L0,87M5,90L5,90"
 }
 
+test "an islet is a visible dot, and a coast isn't filled in" {
+  svg = second_of_twelve.draw("2/12", [Piece { gore: 1, start: at(0, 50), end: at(0, 50) }]).text()
+
+  // A line with no length shows only if its ends are round.
+  expect svg.starts_with(`<g fill="none" stroke-linecap="round" `)
+  expect svg.contains(`<path class="coast" d="M5,90L5,90" stroke="#17405c" stroke-width="0.3"/>`)
+}
+
 test "a coast along an edge bends with the outline" {
   along_edge = Piece { gore: 1, start: at(90, 30), end: at(-90, 30) }
   expect second_of_twelve.outline_path().starts_with(second_of_twelve.coast_path([along_edge]))

@@ -139,6 +139,34 @@ test "--out saves each page as an SVG file of its own" with scenarios {
   })
 }
 
+test "the saved pages have every part once, and each sets its own paper size" with scenarios {
+  with_tool(() => {
+    options = "earth -d 400 -n 8 --paper letter --pole 10,20"
+    expect run_command("{options} --out pages") == CommandResult {}
+
+    var saved = List<Text>()
+    for number in 1..=24 {
+      page = read_file("pages/page-{number.zero_pad(2)}-of-24.svg") else ""
+      expect page.contains("@page \{ size: 215.9mm 279.4mm; margin: 0 }")
+      expect page.contains(">Page {number} of 24 ") and page.contains("50 mm at true size")
+      for gore in gores_in(page) { saved.push(gore.cut_text("<g transform").0) }
+    }
+
+    printed = run_command(options).stdout
+    expect saved.size == 8 * 3
+    expect saved == gores_in(printed).map(gore => copy gore.cut_text("<g transform").0)
+  })
+}
+
+test "--out replaces pages of the same name, and removes nothing" with scenarios {
+  with_tool(() => {
+    for name in ["page-1-of-2.svg", "page-3-of-3.svg"] { write_file(name, "earlier") }
+    expect run_command("coast -d 100 --out .") == CommandResult {}
+    expect (read_file("page-1-of-2.svg") else "").starts_with("<svg ")
+    expect read_file("page-3-of-3.svg") == "earlier" and read_file("coast") == coast
+  })
+}
+
 test page_file_name {
   0, 1  => "page-1-of-1.svg"
   8, 12 => "page-09-of-12.svg"
