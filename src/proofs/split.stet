@@ -14,7 +14,6 @@ pub proof fn every_crossing_is_split(count: Count, gore: Int, start: Point, end:
   goal = distance_to(start, end, edge(count, gore))
   last = pieces[pieces.size - 1]
   same_place_same_distance(start, end, pieces[0].start, start)
-  same_place_same_distance(start, end, last.end, end)
   prove distance_to(start, end, last.end.longitude) == run_between(start, end).abs()
 
   // The first piece that gets as far as the edge has to stop there, and the next one goes on.
@@ -48,8 +47,6 @@ proof fn a_piece_stops_at_an_edge(count: Count, gore: Int, piece: Piece, start: 
   claim piece.end.longitude.floor_mod(full_turn) == edge(count, gore)
   claim distance_to(start, end, piece.end.longitude) == distance_to(start, end, edge(count, gore))
 
-  gores.edges_are_in_order(count, gore, piece.gore)
-  gores.edges_are_in_order(count, gore, piece.gore + 1)
   gores.edges_are_in_order(count, gore, count)
 }
 
@@ -71,9 +68,4 @@ proof fn a_seam_is_a_crossing(
   } else {
     meet_at_crossing(count, gore, piece, next, start, end)
   }
-
-  gores.edges_are_in_order(count, gore, piece.gore)
-  gores.edges_are_in_order(count, gore, next.gore)
-  gores.edges_are_in_order(count, piece.gore, count)
-  gores.edges_are_in_order(count, next.gore, count)
 }
