@@ -47,24 +47,42 @@ sinusoidal, so each parallel is exactly as long as the ball's.
 
 ## What's proved
 
-All of this is about whole millidegrees and micrometers, before anything is drawn.
+The proofs are about whole millidegrees and micrometers, for any run that finishes. They start from
+the coastlines once they're read, and stop at the straight pieces of coast that each page is given to
+draw.
 
 - Every longitude maps to a gore index from zero to one less than the count, and lies between that
   gore's edges. Gores overlap only on their edges.
 - The widths add up to the full circle, and each is within a millidegree of an equal share.
-- Every point (after the pole is moved, if it is) is handed to a gore, and a gore is handed nothing
-  that's outside its edges.
-- A segment's pieces run from its start to its end, with nothing skipped or doubled. Each split is on
-  the edge between two neighboring gores, at one latitude on both sides, and within half a
-  millidegree of the straight line.
-- A tall gore's parts run from pole to pole, and coast that crosses a cut meets itself there.
+- No point is lost. Each one is the end of a piece on some page, even if it's on a seam, a cut or a
+  pole. With a moved pole, that holds for the place that the rotation gives it.
+- A segment's pieces run the short way from its start to its end, with nothing skipped or doubled.
+  Each gore is handed exactly its own pieces, once each.
+- At every edge that a segment crosses, however long it is, the gores on both sides have a piece that
+  ends on that edge. The two ends are at one latitude, within half a millidegree of the straight
+  line, and both reach a page even if the gores are in parts. With a moved pole, these are the short
+  segments that follow the tipped coast.
+- A tall gore's parts run from pole to pole, and are as few as fit the paper. Each part has its whole
+  stretch of every piece, and nothing beyond its edges or its cuts. Coast that crosses a cut meets
+  itself there, within half a millidegree of the piece's line.
+- Each part of each gore has a space on exactly one page, in order. The spaces are inside the
+  margins, don't overlap, and are large enough for the part at true size.
 - A pole at latitude 90 gives the same layout and pieces as no pole option, and the pages are drawn
   from those alone.
-- The spaces kept for gores on a page are inside its margins and don't overlap.
 
 ## What's only tested
 
-Reading coastlines and options; the rotation for a moved pole; that each piece of a segment reaches
-its gore once, and each gore is on one page; and the drawing itself, including its true size and that
-it fits its space. Tests measure the finished SVG to check that points land in their places and that
-coasts meet across seams. Overflow and indexes that aren't proved safe are checked at run time.
+- Reading coastlines and options, and saving every page with `--out`.
+- That the rotation for a moved pole puts places where they belong, and that its short segments follow
+  the coast.
+- The paper sizes, and all of the drawing, including that it draws each space with the pieces that
+  it's given.
+
+Tests measure the finished SVG as if it were glued on the ball, with the pole in place and moved, and
+with gores whole and in parts. They check that points and whole segments land in their places with no
+stray coast, and that coasts meet across seams and cuts. They also check that each outline is at true
+size, labeled and clear of the others, and the 50 mm line and the `@page` size on each kind of paper.
+No test runs a browser or a printer, so still check the 50 mm line.
+
+Overflow, indexes and ranges that aren't proved safe are checked at run time, and so is that the
+rotation gives a real latitude and longitude.
