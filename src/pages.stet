@@ -63,7 +63,7 @@ fn Booklet.of(layout: Layout, moved_pole: Point?, coastlines: [Coastline]) -> Bo
     every point in coastline { result.prints(point) }
   }
 
-  claim result.keeps_seams(coastlines)
+  claim result.keeps_seams(coastlines) and result.shares == share_out(layout.count, coastlines)
 
   booklet = Booklet { layout, moved_pole, shares: share_out(layout.count, coastlines) }
   prove every coastline in coastlines {
@@ -89,10 +89,13 @@ pub fn Booklet.new(layout: Layout, pole: Point?, coastlines: [Coastline]) -> Boo
     }
   }
 
+  // The gores have their shares of this coast and of nothing else, and it meets across their seams.
   claim if pole is some(top) and top.latitude < 90_000 {
-    if poles.move_pole(top, coastlines) returns moved { result.keeps_seams(moved) }
+    if poles.move_pole(top, coastlines) returns moved {
+      result.keeps_seams(moved) and result.shares == share_out(layout.count, moved)
+    }
   } else {
-    result.keeps_seams(coastlines)
+    result.keeps_seams(coastlines) and result.shares == share_out(layout.count, coastlines)
   }
 
   // Even a rotation by nothing would add points to long segments, so the usual pole skips it.
