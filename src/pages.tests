@@ -398,6 +398,34 @@ fn extent_of(strip: Str) -> Extent {
   }
 }
 
+// How far down a long picture a browser goes for each sheet, in its pixels of 1/96 inch. These were
+// measured in Chromium, and test/print.py checks the outcome there.
+table pixels_per_sheet(paper: Paper) -> F64 {
+  :a4      => 1123.0
+  :a3      => 1588.0
+  :letter  => 1056.0
+  :tabloid => 1632.0
+}
+
+type ManyGores = Int where 22 <= it <= 40
+type GiantGlobe = Int where 100 <= it <= 1300
+
+test "however many pages a browser prints, each gore is inside the margins of its own sheet" (
+  paper: Paper,
+  count: ManyGores,
+  diameter: GiantGlobe,
+) {
+  pages = pages_in(printed(Booklet(Layout(paper, count, diameter * mm), none, [])))
+  for at, page in pages {
+    below_edge = offset_of(page).1 - F64(at) * pixels_per_sheet(paper) * 25.4 / 96.0
+    for strip in strips_in(page) {
+      extent = extent_of(strip)
+      expect 9.999 <= below_edge + extent.top
+      expect below_edge + extent.bottom <= sheet_size(paper).1 - 10.0
+    }
+  }
+}
+
 type AnyGores = Int where 8 <= it <= 30
 type AnyGlobe = Int where 5 <= it <= 450
 
