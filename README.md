@@ -40,10 +40,13 @@ to -170 crosses the date line, and a line all the way around needs points in bet
 
 ## Making the globe
 
-Print at 100%, and check the 50 mm line at the foot of the page. Cut along the black outlines. Glue
-the gores in order from left to right, with the labels upright and the faint parallels lined up. A
-gore that's too tall for the paper comes in parts, with part 1 at the north pole. The gores are
-sinusoidal, so each parallel is exactly as long as the ball's.
+Print at 100%, and check the 50 mm line at the foot of the page. The one long SVG is spaced so that
+Chromium puts each page on its own sheet. To print from anything else, or many hundreds of pages, use
+`--out`.
+
+Cut along the black outlines. Glue the gores in order from left to right, with the labels upright and
+the faint parallels lined up. A gore that's too tall for the paper comes in parts, with part 1 at the
+north pole. The gores are sinusoidal, so each parallel is exactly as long as the ball's.
 
 ## What's proved
 
@@ -82,7 +85,8 @@ Tests measure the finished SVG as if it were glued on the ball, with the pole in
 with gores whole and in parts. They check that points and whole segments land in their places with no
 stray coast, and that coasts meet across seams and cuts. They also check that each outline is at true
 size, labeled and clear of the others, and the 50 mm line and the `@page` size on each kind of paper.
-No test runs a browser or a printer, so still check the 50 mm line.
+Where Chromium is installed, test/print.py prints over 70 pages to PDF on each kind of paper, and
+measures every sheet's margins and 50 mm line. No test runs a printer, so still check that line.
 
 Overflow, indexes and ranges that aren't proved safe are checked at run time, and so is that the
 rotation gives a real latitude and longitude.

@@ -1,13 +1,14 @@
 // Lengths on paper, in whole micrometers.
 
 pub const mm = 1000
+pub const inch = 25_400
 
 // No gore of a globe over 100 km across fits on any paper, so the limit turns away nothing usable.
 pub type Length = Int where 1 <= it <= 100_000_000 * mm
 
 type Thousandths = Decimal(3)
 
-const units = [("mm", mm), ("cm", 10 * mm), ("in", 25_400), ("", mm)]
+const units = [("mm", mm), ("cm", 10 * mm), ("in", inch), ("", mm)]
 
 // Reads a length such as 120, 120mm, 12cm or 4.75in, to the nearest micrometer.
 pub fn parse(text: Str) -> Length? {

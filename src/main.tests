@@ -24,7 +24,7 @@ test "every gore is outlined and labeled, and has its own coast" with scenarios 
   with_tool(() => {
     result = run_command("coast -d 10cm")
     expect result.exit_code == 0 and result.stderr == ""
-    expect result.stdout.contains(`width="210mm" height="594mm" viewBox="0 0 210 594"`)
+    expect result.stdout.contains(`width="210mm" height="594.127mm" viewBox="0 0 210 594.127"`)
     expect result.stdout.contains("Page 2 of 2 · 100 mm globe, 12 gores")
 
     drawn = gores_in(result.stdout)

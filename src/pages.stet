@@ -5,14 +5,15 @@ import markup
 import ./bands
 import ./drawing { Strip }
 import ./gores { Meridian, edge, full_turn }
-import ./layout { Cell, Layout, caption_height, margin }
-import ./lengths { in_millimeters, mm }
+import ./layout { Cell, Layout, Paper, caption_height, margin }
+import ./lengths { in_millimeters, inch, mm }
 import ./points { Coastline, Point, half_turn, in_degrees, quarter_turn }
 import ./poles
 import ./shares { reach, seams_meet, share_out }
 import ./split { Piece, is_inside_its_gore }
 
 const ruler_length = 50 * mm
+const pixels_per_inch = 96
 
 // A globe that's ready to print. The pages depend on nothing else.
 pub type Booklet { pub readonly layout: Layout, moved_pole: Point?, shares: List<List<Piece>> }
@@ -168,14 +169,23 @@ fn Booklet.footer(self, page: Int) -> Html {
     """
 }
 
+// Returns how far down a long SVG the page with `above` others over it starts. A browser prints a
+// whole number of its pixels on each sheet, rounding up, so the pages have to be that far apart.
+fn page_top(paper: Paper, above: Int) -> Int {
+  pixels_per_sheet = (paper.height * pixels_per_inch).ceil_div(inch)
+  above * pixels_per_sheet * inch / pixels_per_inch
+}
+
 // Passes `add` one SVG document, in which the pages from `first` up to `end` are stacked in order.
 pub fn Booklet.write_svg<E>(self, first: Int, end: Int, add: fn([u8]) fails E) {
   require 0 <= first < end <= @layout.page_count()
 
   width = in_millimeters(@layout.paper.width)
-  height = in_millimeters(@layout.paper.height * (end - first))
+  height = in_millimeters(page_top(@layout.paper, end - first - 1) + @layout.paper.height)
+
+  // A browser rounds the width down a hair, and mustn't shorten the pages to keep the proportions.
   opening: Html = """
-    <svg xmlns="http://www.w3.org/2000/svg" width="{width}mm" height="{height}mm" viewBox="0 0 {width} {height}" font-family="sans-serif">
+    <svg xmlns="http://www.w3.org/2000/svg" width="{width}mm" height="{height}mm" viewBox="0 0 {width} {height}" preserveAspectRatio="none" font-family="sans-serif">
     <title>{@title()}</title>
     <rect width="100%" height="100%" fill="white"/>
 
@@ -187,7 +197,7 @@ pub fn Booklet.write_svg<E>(self, first: Int, end: Int, add: fn([u8]) fails E) {
   add("<style>@page \{ size: {width}mm {page_height}mm; margin: 0 }</style>\n")
 
   for page in first..end {
-    top = in_millimeters(@layout.paper.height * (page - first))
+    top = in_millimeters(page_top(@layout.paper, page - first))
     cells = @layout.cells_on(page).map(cell => @draw_cell(cell))
     sheet: Html =
       "<g class=\"page\" transform=\"translate(0 {top})\">\n{cells}{@footer(page)}</g>\n"

@@ -326,6 +326,20 @@ table sheet_size(paper: Paper) -> (F64, F64) {
   :tabloid => (279.4, 431.8)
 }
 
+// How far down a long picture a browser goes for each sheet, in its pixels of 1/96 inch. These were
+// measured in Chromium, and test/print.py checks the outcome there.
+table pixels_per_sheet(paper: Paper) -> F64 {
+  :a4      => 1123.0
+  :a3      => 1588.0
+  :letter  => 1056.0
+  :tabloid => 1632.0
+}
+
+// Where a browser starts a sheet, in millimeters, rounded down to three decimals.
+fn sheet_top(paper: Paper, sheet: Int) -> F64 {
+  (F64(sheet) * pixels_per_sheet(paper) * 25_400.0 / 96.0).floor() / 1000.0
+}
+
 fn pages_in(svg: Str) -> List<Str> { copy svg.split_text(`<g class="page"`).list()[1..] }
 
 // Returns how far the first group in some markup is moved. It fails on one that's also scaled.
@@ -344,10 +358,11 @@ test "a unit is a millimeter, and each page prints on one sheet with no scaling"
   // The whole booklet is what's printed, and a single page is what --out saves.
   (first, end) = each((0, page_count), (0, 1), (page_count - 1, page_count))
   svg = printed_pages(booklet, first, end)
-  total = (height * F64(end - first)).round_to(1)
+  total = (sheet_top(paper, end - first - 1) + height).round_to(3)
   expect svg.starts_with(
     `<svg xmlns="http://www.w3.org/2000/svg" `
       + "width=\"{width}mm\" height=\"{total}mm\" viewBox=\"0 0 {width} {total}\" "
+      + `preserveAspectRatio="none" `
   )
   expect svg.count("<style>") == 1
   expect between(svg, "<style>", "</style>") == "@page \{ size: {width}mm {height}mm; margin: 0 }"
@@ -358,7 +373,7 @@ test "a unit is a millimeter, and each page prints on one sheet with no scaling"
   pages = pages_in(svg)
   expect pages.size == end - first
   for at, page in pages {
-    expect offset_of(page) == (0.0, (height * F64(at)).round_to(1))
+    expect offset_of(page) == (0.0, sheet_top(paper, at))
     expect page.contains(">Page {first + at + 1} of {page_count} ")
   }
 }
@@ -398,15 +413,6 @@ fn extent_of(strip: Str) -> Extent {
   }
 }
 
-// How far down a long picture a browser goes for each sheet, in its pixels of 1/96 inch. These were
-// measured in Chromium, and test/print.py checks the outcome there.
-table pixels_per_sheet(paper: Paper) -> F64 {
-  :a4      => 1123.0
-  :a3      => 1588.0
-  :letter  => 1056.0
-  :tabloid => 1632.0
-}
-
 type ManyGores = Int where 22 <= it <= 40
 type GiantGlobe = Int where 100 <= it <= 1300
 
@@ -417,7 +423,7 @@ test "however many pages a browser prints, each gore is inside the margins of it
 ) {
   pages = pages_in(printed(Booklet(Layout(paper, count, diameter * mm), none, [])))
   for at, page in pages {
-    below_edge = offset_of(page).1 - F64(at) * pixels_per_sheet(paper) * 25.4 / 96.0
+    below_edge = offset_of(page).1 - sheet_top(paper, at)
     for strip in strips_in(page) {
       extent = extent_of(strip)
       expect 9.999 <= below_edge + extent.top
