@@ -62,6 +62,12 @@ test "the coastlines may come from standard input" with scenarios {
   })
 }
 
+test "lines that end in a bare CR make the same globe" with scenarios {
+  with_tool(() => {
+    expect run_command("-d 100", input: coast.replace("\n", "\r")) == run_command("coast -d 100")
+  })
+}
+
 test "no coastlines make a blank globe" with scenarios {
   with_tool(() => {
     svg = run_command("-d 2in -n 7 --paper letter", input: "").stdout
