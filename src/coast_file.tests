@@ -47,3 +47,43 @@ test "coastlines read back as they were written" (coastlines: List<Coastline>) {
 
   expect parse(text) == coastlines.filter(coastline => not coastline.is_empty())
 }
+
+// A CSV writer on Windows often doubles the CR.
+table LineEnding | text: Str {
+  lf             | "\n"
+  cr_lf          | "\r\n"
+  cr             | "\r"
+  cr_cr_lf       | "\r\r\n"
+  lf_cr          | "\n\r"
+}
+
+type Remark = plain | comment_above | comment_beside | padded
+
+test "no point or break is lost, whatever the line endings and comments" (
+  ending: LineEnding,
+  written: List<List<(Point, Remark)>>,
+) {
+  var lines: List<Text> = ["# Coasts", "0 0", ""], expected: List<Coastline> = [[at(0, 0)]]
+  for coastline in written {
+    for (point, remark) in coastline {
+      numbers = "{Degrees.units(point.latitude)},{Degrees.units(point.longitude)}"
+      match remark {
+        :plain => lines.push(numbers)
+        :comment_above => lines.append(["# 1 2", numbers])
+        :comment_beside => lines.push("{numbers}# 1 2")
+        :padded => lines.push(" {numbers}\t")
+      }
+    }
+
+    lines.push("")
+    if not coastline.is_empty() { expected.push(coastline.map(entry => entry.0)) }
+  }
+
+  text = lines.join(ending.text)
+  expect parse(text) == expected
+
+  expect parse("{text}{ending.text}land") fails BadLine {
+    number: lines.size + 1,
+    problem: :not_two_numbers,
+  }
+}
