@@ -37,7 +37,17 @@ pub type Parser { finished: List<Coastline> = [], current: Coastline = [], line_
 
 pub fn Parser.new() -> Parser { Parser {} }
 
-pub fn Parser.add_line(edit self, line: [u8]) {
+// Takes the text up to an LF. A CR within it ends a line too, but CRs that are only beside the LF
+// are part of that one line ending.
+pub fn Parser.add_lines(edit self, text: [u8]) {
+  if text.trim().has('\r') {
+    for line in text.split('\r') { @add_line(line) }
+  } else {
+    @add_line(text)
+  }
+}
+
+fn Parser.add_line(edit self, line: [u8]) {
   @line_count += 1
 
   // A comment may be in any encoding, so it's dropped before the rest is read as text.

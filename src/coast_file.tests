@@ -1,6 +1,6 @@
 fn parse(text: [u8]) -> List<Coastline> {
   var parser = Parser.new()
-  for line in text.split('\n') { parser.add_line(line) }
+  for line in text.split('\n') { parser.add_lines(line) }
   parser.finish()
 }
 

@@ -70,7 +70,7 @@ fn plan_layout(options: Options) -> Layout {
 
 fn read_coastlines(path: Path?) -> List<Coastline> {
   var parser = coast_file.Parser.new()
-  io.reader_or_stdin(path).each_line(line => parser.add_line(line)) catch e {
+  io.reader_or_stdin(path).each_line(text => parser.add_lines(text)) catch e {
     fail match e {
       BadLine(line) => Failure {
         exit_code: bad_coastline,
