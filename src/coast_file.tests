@@ -15,6 +15,11 @@ test parse_point {
   "0 9000000000000000.1" => at(0, 9_000_000_000_000_000_100)
 }
 
+test "a long number is rounded from all of its digits" {
+  expect parse_point("0 9000000000000029.9994") == at(0, 9_000_000_000_000_029_999)
+  expect parse_point("0.000499999999999999999 0") == at(0, 0)
+}
+
 test "a point that can't be read says why" {
   expect parse_point(each("", "1", "1 2 3", "1,2,3", "51,5 0,1")) fails :not_two_numbers
   expect parse_point(each("90.001 0", "-91 0", "north 0", "NaN 0", ",0")) fails :bad_latitude
