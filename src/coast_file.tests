@@ -92,3 +92,29 @@ test "no point or break is lost, whatever the line endings and comments" (
     problem: :not_two_numbers,
   }
 }
+
+type Digit = Int where 0 <= it <= 9
+type Shift = Int where 0 <= it <= 25
+
+test "any longitude is read as the nearest millidegree, however many digits it has" (
+  millidegrees: Int,
+  further: List<Digit>,
+  shift: Shift,
+) {
+  sign = if millidegrees < 0 { "-" } else { "" }
+  digits = "{millidegrees}".trim_prefix("-").pad_start(shift + 3, '0')
+  tail = further.map(digit => "{digit}").join("")
+
+  // The decimal point is moved to the left, and an exponent makes up for it.
+  point = digits.size - 3 - shift
+  exponent = if shift == 0 { "" } else { "e{shift}" }
+  text = "{sign}{digits[..point]}.{digits[point..]}{tail}{exponent}"
+
+  is_halfway_or_more = further.first() is some(digit) and digit >= 5
+  away = if not is_halfway_or_more { 0 } else if millidegrees < 0 { -1 } else { 1 }
+  if millidegrees.checked_add(away) is some(nearest) {
+    expect parse_point("0 {text}") == at(0, nearest)
+  } else {
+    expect parse_point("0 {text}") fails :bad_longitude
+  }
+}
