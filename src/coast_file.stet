@@ -1,6 +1,7 @@
 // Reads coastlines from text. Each line is a point, as a latitude and then a longitude in degrees.
 // A blank line ends a coastline, and # starts a comment.
-import ./points { Coastline, Degrees, Latitude, Point }
+import decimal
+import ./points { Coastline, Latitude, Point }
 
 pub table Problem | message: Str {
   not_two_numbers | "expected a latitude and a longitude, such as 51.5 -0.12"
@@ -10,10 +11,23 @@ pub table Problem | message: Str {
 
 pub data BadLine { number: Int, problem: Problem }
 
-// Reads a number of degrees, rounded to the nearest millidegree.
+// No Int has more digits than this.
+const max_digits = 19
+
+// Reads a number of degrees, rounded to the nearest millidegree. A tie goes away from zero.
 fn parse_millidegrees(text: Str) -> Int? {
-  degrees = Degrees.read(text) else try Degrees.from_float(try text.to_float(), :half_up)
-  degrees.units
+  number = try decimal.split(text)
+  (digits, scale) = number.significant()
+
+  // This many of the digits are whole millidegrees, and the next one decides the rounding.
+  whole = digits.size + scale + 3
+  if whole < 0 { return 0 }
+  if whole > max_digits { return none }
+
+  padded = digits.pad_end(whole + 1, '0')
+  truncated: i128 = try "0{padded[..whole]}".to_u64()
+  rounded = if padded[whole] >= '5' { truncated + 1 } else { truncated }
+  Int.of(if number.is_negative { -rounded } else { rounded })
 }
 
 // Reads a latitude and a longitude, with a comma or spaces between them.

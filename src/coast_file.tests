@@ -1,3 +1,5 @@
+import ./points { Degrees }
+
 fn parse(text: [u8]) -> List<Coastline> {
   var parser = Parser.new()
   for line in text.split('\n') { parser.add_lines(line) }
@@ -12,6 +14,7 @@ test parse_point {
   "1.2344 -1.2346"       => at(1234, -1235)
   "0.0005 -0.0005"       => at(1, -1)
   "90.0000001 1e-05"     => at(90_000, 0)
+  "1e-9999 -0e9999"      => at(0, 0)
   "0 9000000000000000.1" => at(0, 9_000_000_000_000_000_100)
 }
 
@@ -23,7 +26,9 @@ test "a long number is rounded from all of its digits" {
 test "a point that can't be read says why" {
   expect parse_point(each("", "1", "1 2 3", "1,2,3", "51,5 0,1")) fails :not_two_numbers
   expect parse_point(each("90.001 0", "-91 0", "north 0", "NaN 0", ",0")) fails :bad_latitude
-  expect parse_point(each("0 30E", "0 inf", "0 1e16", "0,", "0,1 2")) fails :bad_longitude
+  expect parse_point(
+    each("0 30E", "0 inf", "0 1e16", "0 1e99999999999", "0,", "0,1 2")
+  ) fails :bad_longitude
 }
 
 test "a blank line ends a coastline, and a comment doesn't" {
