@@ -60,14 +60,15 @@ draw.
 - No point is lost. Each one is the end of a piece on some page, even if it's on a seam, a cut or a
   pole. With a moved pole, that holds for the place that the rotation gives it.
 - A segment's pieces run the short way from its start to its end, with nothing skipped or doubled.
-  Each gore is handed exactly its own pieces, once each.
+  Each gore is handed exactly its own pieces, once each. Splitting and handing out can't crash or loop
+  forever, as long as memory lasts.
 - At every edge that a segment crosses, however long it is, the gores on both sides have a piece that
   ends on that edge. The two ends are at one latitude, within half a millidegree of the straight
   line, and both reach a page even if the gores are in parts. With a moved pole, these are the short
   segments that follow the tipped coast.
 - A tall gore's parts run from pole to pole, and are as few as fit the paper. Each part has its whole
-  stretch of every piece, and nothing beyond its edges or its cuts. Coast that crosses a cut meets
-  itself there, within half a millidegree of the piece's line.
+  stretch of each of its gore's pieces and no other coast, so nothing is beyond its edges or its cuts.
+  Coast that crosses a cut meets itself there, within half a millidegree of the piece's line.
 - Each part of each gore has a space on exactly one page, in order. The spaces are inside the
   margins, don't overlap, and are large enough for the part at true size.
 - A pole at latitude 90 gives the same layout and pieces as no pole option, and the pages are drawn
@@ -76,8 +77,8 @@ draw.
 ## What's only tested
 
 - Reading coastlines and options, and saving every page with `--out`.
-- That the rotation for a moved pole puts places where they belong, and that its short segments follow
-  the coast.
+- That the rotation for a moved pole puts places where they belong, that its short segments follow the
+  coast, and that working them out comes to an end.
 - The paper sizes, and all of the drawing, including that it draws each space with the pieces that
   it's given.
 

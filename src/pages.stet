@@ -34,6 +34,11 @@ fn Booklet.coast_in(self, cell: Cell) -> List<Piece> {
     if bands.band_of(@layout.parts, cell.part).trim(piece) is some(kept) { result.has(kept) }
   }
 
+  // It has no other coast.
+  claim every kept in result {
+    any piece in @shares[cell.gore] { bands.band_of(@layout.parts, cell.part).trim(piece) == kept }
+  }
+
   bands.band_of(@layout.parts, cell.part).trim_share(@shares[cell.gore])
 }
 

@@ -77,6 +77,8 @@ fn split_coastlines(count: Count, coastlines: [Coastline]) -> List<Piece> {
 
 // Returns the pieces that each gore has to show, by the gore's index.
 pub fn share_out(count: Count, coastlines: [Coastline]) -> List<List<Piece>> {
+  claim never panics
+  claim terminates
   claim result.size == count
 
   // A gore has only what lies between its own edges.
