@@ -179,6 +179,18 @@ test "all of a segment is drawn, and nothing else" (
   expect_drawn_whole(Layout(:a4, count, diameter * mm), pole, start, end)
 }
 
+// A gore this wide can hold a whole segment, and a single gore is its own neighbor.
+type WideGores = Int where 1 <= it <= 7
+
+test "a segment is drawn whole on a globe of very few gores" (
+  count: WideGores,
+  pole: Point?,
+  start: Point,
+  end: Point,
+) {
+  expect_drawn_whole(Layout(:a4, count, count * 60 * mm), pole, start, end)
+}
+
 test "a segment over or beside a moved pole is drawn whole" {
   pole = Point { latitude: each(-33_900, 0, 66_500), longitude: 151_200 }
   meridian = pole.longitude + each(0, 1, -40, 3000)
