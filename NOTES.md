@@ -7,6 +7,14 @@
 - **Where does the first gore start?** Here it starts at longitude 0, and the gores run east.
 - **Does "filled with its share of coastline" ask for shaded land?** Here it doesn't. A polyline
   needn't close and has no inside, so coastlines are drawn as lines.
+- **How small may a gore's own label be?** Here it shrinks to fit across the gore, with no lower limit.
+  It's as small as 1 mm on a 200 mm globe of 24 gores, and the caption, which is always legible, is
+  cut off. The other way is a shorter label, or one that runs along the gore.
+- **Is input with no points a mistake?** Here it makes a blank globe to draw on, so a failed command
+  that's piped in goes unnoticed. The other way is to refuse it, and have an option for a blank globe.
+- **Should a segment from longitude -180 to 180 go around the world?** Here every segment goes the
+  short way, so that one is a dot. The other way is to follow the longitudes as written, and then 170
+  to -170 would no longer cross the date line.
 
 ## Rules that must always hold
 1. No coastline goes missing. Every point lands in exactly one gore, or on the edge that two share.
@@ -28,3 +36,4 @@
 - With a moved pole, the captions, the equator and the parallels are those of the new globe, and the footer names the pole.
 - The parts of a tall gore are bands of equal height, to the millidegree, numbered from the north. Coast that runs along a cut is drawn on both.
 - `--out` makes its folder and replaces pages of the same name. It removes nothing, so pages from a run with another page count stay.
+- A run of `--out` that's killed leaves no half-written page, but may leave a hidden temporary file in the folder.

@@ -19,7 +19,8 @@ Build it with `stet release -o out/gores`. Then:
 | `-o`, `--out` | A folder for the pages, as `page-1-of-2.svg` and so on. Without it, one SVG is printed, with the pages one below another. |
 
 It exits with 1 for a mistake in the coastlines, 2 for a wrong option, a gore that's too wide for the
-paper or a file that can't be read, and 3 if the pages can't be written.
+paper or a file that can't be read, and 3 if the pages can't be written. A closed pipe, as with
+`| head`, ends it quietly with 141.
 
 ## Coastlines
 
