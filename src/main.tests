@@ -49,6 +49,53 @@ test "a tall gore is printed in parts, north first" with scenarios {
   })
 }
 
+// Runs a command that succeeds without a word, and returns the gores that it saves.
+fn saved_gores(options: Str, input: Str, page_count: Int) -> List<Text> {
+  expect run_command("{options} -o pages", input: input) == CommandResult {}
+
+  var saved = List<Text>()
+  for page in 0..page_count {
+    svg = read_file("pages/{page_file_name(page, page_count)}") else panic("a page is missing")
+    for gore in gores_in(svg) { saved.push(copy gore) }
+  }
+
+  saved
+}
+
+fn label_size(gore: Str) -> F64 {
+  label = gore.cut_text(`class="label"`).1 else ""
+  (label.cut_text(`font-size="`).1 else "").cut('"').0.to_float() else panic("no label size")
+}
+
+test "the sample Earth's labels are large enough to read" with scenarios {
+  with_tool(() => {
+    drawn = gores_in(run_command("earth {each("-d 200 -n 24", "-d 300 -n 36", "-d 40")}").stdout)
+    expect drawn.size >= 12
+    for gore in drawn { expect 2.0 <= label_size(gore) <= 2.5 }
+  })
+}
+
+test "a part's label is short, and can be read where only the narrow end is clear" with scenarios {
+  with_tool(() => {
+    saved = saved_gores("-d 200 -n 24", "0 7.5\n55 7.5\n", page_count: 8)
+    expect saved.size == 48
+    for index, part in saved {
+      expect 2.0 <= label_size(part) <= 2.5
+      expect part.contains(">{index / 2 + 1}-{index % 2 + 1}<")
+    }
+  })
+}
+
+test "a label doesn't shrink under 2 mm to get away from coast" with scenarios {
+  with_tool(() => {
+    saved = saved_gores("-d 40", "-40 345\n40 345\n", page_count: 1)
+    expect saved.size == 12
+    for index, gore in saved {
+      expect 2.0 <= label_size(gore) <= 2.5 and gore.contains(">{index + 1}/12<")
+    }
+  })
+}
+
 test "the sample Earth has coast on every gore" with scenarios {
   with_tool(() => {
     drawn = gores_in(run_command("earth -d 100").stdout)
