@@ -465,9 +465,7 @@ test "each part of each gore is printed once, under its own name and clear of th
       for b in extents[..at] { expect a.left > b.right + 2.0 or a.top > b.bottom + 2.0 }
     }
 
-    for strip in strips_in(page) {
-      labels.push(between(between(strip, `class="label"`, "/text>"), ">", "<"))
-    }
+    for strip in strips_in(page) { labels.push(copy label_of(strip).text) }
   }
 
   for gore in 1..=count {
@@ -479,6 +477,67 @@ test "each part of each gore is printed once, under its own name and clear of th
   }
 
   expect labels == expected
+}
+
+// A label's text is centered on its strip.
+data Label { text: Text, font_size: F64, baseline: F64 }
+
+fn label_of(strip: Str) -> Label {
+  expect strip.count(`class="label"`) == 1
+  element = between(strip, `<text class="label"`, "/text>")
+  Label {
+    text: between(element, ">", "<"),
+    font_size: to_number(between(element, ` font-size="`, `"`)),
+    baseline: to_number(between(element, ` y="`, `"`)),
+  }
+}
+
+fn width_of(strip: Str) -> F64 {
+  extent = extent_of(strip)
+  (extent.right - extent.left).round_to(3)
+}
+
+// Returns the parts of the last gore, which have the longest labels. The gore is `width`
+// micrometers across, and has coast down its middle between two latitudes.
+fn last_gore(paper: Paper, count: Int, width: Int, coast: (Latitude, Latitude)) -> List<Text> {
+  layout = Layout(paper, count, (width * count * 113).ceil_div(355))
+  longitude = 360_000 - 180_000 / count
+  coastline: Coastline = [
+    Point { latitude: coast.0, longitude },
+    Point { latitude: coast.1, longitude },
+  ]
+  booklet = Booklet(layout, none, [coastline])
+  List.filled_by(
+    layout.parts,
+    part => booklet.draw_cell(Cell { gore: count - 1, part, left: 0, top: 0 }).text(),
+  )
+}
+
+fn expect_legible_labels(strips: [Text]) {
+  for strip in strips {
+    expect label_of(strip).font_size <= 2.5
+    if width_of(strip) >= 10.0 { expect label_of(strip).font_size >= 2.0 }
+  }
+}
+
+type UnderAHundred = Int where 1 <= it <= 99
+type GoreWidth = Int where 10 * mm <= it <= 189 * mm
+
+test "with under 100 gores, a strip that's 10 mm wide has a label of 2 to 2.5 mm" (
+  paper: Paper,
+  count: UnderAHundred,
+  width: GoreWidth,
+  coast: (Latitude, Latitude),
+) {
+  expect_legible_labels(last_gore(paper, count, width, coast))
+}
+
+test "a strip that's barely 10 mm wide has a label of 2 mm, even if only its ends are clear" {
+  // On the wider gores, it's the parts at the poles that are near 10 mm.
+  (paper, width) = (each(Paper.a4, Paper.tabloid), each(10_000, 10_500, 11_600, 14_200, 20_000))
+  for count in 1..=99 {
+    expect_legible_labels(last_gore(paper, count, width, (-50_000, 50_000)))
+  }
 }
 
 test "the outlines and the parallels are as wide as their share of the ball" (
