@@ -7,9 +7,6 @@
 - **Where does the first gore start?** Here it starts at longitude 0, and the gores run east.
 - **Does "filled with its share of coastline" ask for shaded land?** Here it doesn't. A polyline
   needn't close and has no inside, so coastlines are drawn as lines.
-- **How small may a gore's own label be?** Here it shrinks to fit across the gore, with no lower limit.
-  It's as small as 1 mm on a 200 mm globe of 24 gores, and the caption, which is always legible, is
-  cut off. The other way is a shorter label, or one that runs along the gore.
 - **Is input with no points a mistake?** Here it makes a blank globe to draw on, so a failed command
   that's piped in goes unnoticed. The other way is to refuse it, and have an option for a blank globe.
 - **Should a segment from longitude -180 to 180 go around the world?** Here every segment goes the
@@ -25,6 +22,7 @@
 4. The gores close around the ball. Their widths add up to the full circle.
 5. With the pole in its usual place, the output is the same as with no pole option.
 6. Every gore is printed once, at true size, inside the page's margins and clear of the others.
+7. On a globe of fewer than 100 gores, no strip that's 10 mm wide or more has a label under 2 mm.
 
 ## Other rules
 - Gore edges fall on whole millidegrees, so widths can differ by one, and there are at most 360,000 gores.
@@ -35,5 +33,6 @@
 - A longitude is refused if its millidegrees don't fit in 64 bits, which is past about 9e15 degrees.
 - With a moved pole, the captions, the equator and the parallels are those of the new globe, and the footer names the pole.
 - The parts of a tall gore are bands of equal height, to the millidegree, numbered from the north. Coast that runs along a cut is drawn on both.
+- A label stands upright, in the clear spot nearest its strip's middle. To get clear of coast it may shrink to 2 mm, or by a fifth if the strip has no room for 2 mm. Failing that, it goes over the coast.
 - `--out` makes its folder and replaces pages of the same name. It removes nothing, so pages from a run with another page count stay.
 - A run of `--out` that's killed leaves no half-written page, but may leave a hidden temporary file in the folder.

@@ -13,6 +13,11 @@ const max_step = 1000
 
 const parallel_spacing = 15_000
 
+// A label's font size, in millimeters. It's under the legible one only if no spot has room for
+// that.
+const full_font_size = 2.5
+const legible_font_size = 2.0
+
 // XML readers refuse an attribute of many megabytes, so a detailed coast takes several paths.
 const pieces_per_path = 1000
 
@@ -101,7 +106,7 @@ data LabelSpot { y: F64, font_size: F64, half_width: F64 }
 fn Strip.label_spot(self, text: Str, twelfths_down: Int) -> LabelSpot {
   latitude = F64(@band.north) - F64(@band.height() * twelfths_down) / 12.0
   (room, y) = @project(latitude, F64(@east()))
-  font_size = min(2.5, 2.0 * room / F64(text.size))
+  font_size = min(full_font_size, 2.0 * room / F64(text.size))
   LabelSpot { y, font_size, half_width: 0.35 * font_size * F64(text.size) }
 }
 
@@ -115,10 +120,19 @@ fn Strip.runs_through(self, piece: Piece, spot: LabelSpot) -> Bool {
     and max(y1, y2) >= spot.y - 1.5 * spot.font_size
 }
 
-// The label stays with the strip once it's cut out, and shows which end is north. It goes in the
-// clear spot nearest the middle, or in the middle if there's coast in all of them.
-fn Strip.label(self, text: Str, pieces: [Piece]) -> Html {
+// Returns the spots where a label would be legible, or else nearly as large as it can be. Those
+// nearest the middle come first.
+fn Strip.label_spots(self, text: Str) -> List<LabelSpot> {
   spots = [6, 7, 5, 8, 4, 9, 3].map(twelfths => @label_spot(text, twelfths))
+  largest = spots.map(spot => spot.font_size).max_by(size => size) else 0.0
+  least = if largest >= legible_font_size { legible_font_size } else { 0.8 * largest }
+  spots.filter(spot => spot.font_size >= least)
+}
+
+// The label stays with the strip once it's cut out, and shows which end is north. Its size comes
+// before keeping clear of coast.
+fn Strip.label(self, text: Str, pieces: [Piece]) -> Html {
+  spots = @label_spots(text)
   spot = spots.first_where(each_spot => not pieces.any(piece => @runs_through(piece, each_spot)))
     else spots[0]
   baseline = number(spot.y - spot.font_size / 2.0)

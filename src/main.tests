@@ -42,7 +42,7 @@ test "a tall gore is printed in parts, north first" with scenarios {
   with_tool(() => {
     drawn = gores_in(run_command("coast -d 300").stdout)
     expect drawn.size == 24
-    expect drawn[3].contains(">2/12, part 2<") and drawn[3].contains(">Gore 2, part 2<")
+    expect drawn[3].contains(">2-2<") and drawn[3].contains(">Gore 2, part 2<")
     for index, part in drawn {
       expect part.contains(`class="coast"`) == [0, 2, 23].has(index)
     }

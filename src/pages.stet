@@ -134,18 +134,23 @@ fn meridian_name(meridian: Meridian) -> Text {
   }
 }
 
+// A label is short, so that it can be read on a narrow strip.
+fn Booklet.label(self, cell: Cell) -> Text {
+  gore = cell.gore + 1
+  if @layout.parts == 1 { "{gore}/{@layout.count}" } else { "{gore}-{cell.part + 1}" }
+}
+
 fn Booklet.draw_cell(self, cell: Cell) -> Html {
   band = bands.band_of(@layout.parts, cell.part)
   strip = Strip { count: @layout.count, diameter: @layout.diameter, gore: cell.gore, band }
   part = if @layout.parts == 1 { "" } else { ", part {cell.part + 1}" }
-  label = "{cell.gore + 1}/{@layout.count}{part}"
   west = meridian_name(edge(@layout.count, cell.gore))
   east = meridian_name(edge(@layout.count, cell.gore + 1))
   x = in_millimeters(cell.left + @layout.cell_width / 2)
   caption_top = @layout.cell_height - caption_height
   """
     <g class="gore" transform="translate({x} {in_millimeters(cell.top)})" text-anchor="middle">
-    {strip.draw(label, @coast_in(cell))}
+    {strip.draw(@label(cell), @coast_in(cell))}
     <text y="{in_millimeters(caption_top + 4500)}" font-size="2.8">Gore {cell.gore + 1}{part}</text>
     <text y="{in_millimeters(caption_top + 7800)}" font-size="2.1">{west}–{east}</text>
     </g>

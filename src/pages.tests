@@ -470,9 +470,7 @@ test "each part of each gore is printed once, under its own name and clear of th
 
   for gore in 1..=count {
     for part in 1..=layout.parts {
-      expected.push(
-        if layout.parts == 1 { "{gore}/{count}" } else { "{gore}/{count}, part {part}" }
-      )
+      expected.push(if layout.parts == 1 { "{gore}/{count}" } else { "{gore}-{part}" })
     }
   }
 
