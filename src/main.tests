@@ -96,6 +96,12 @@ test "a label doesn't shrink under 2 mm to get away from coast" with scenarios {
   })
 }
 
+test "a globe of 4 mm is saved without a word" with scenarios {
+  with_tool(() => {
+    expect saved_gores("-d 4 -n 2", "0 0\n", page_count: 1).size == 2
+  })
+}
+
 test "the sample Earth has coast on every gore" with scenarios {
   with_tool(() => {
     drawn = gores_in(run_command("earth -d 100").stdout)

@@ -538,6 +538,43 @@ test "a strip that's barely 10 mm wide has a label of 2 mm, even if only its end
   }
 }
 
+// Returns each x at which an outline reaches a height, from west to east.
+fn crossings(outline: [(F64, F64)], y: F64) -> List<F64> {
+  var found = List<F64>()
+  for at, (x1, y1) in outline {
+    (x2, y2) = outline[(at + 1) % outline.size]
+    if y1 != y2 and min(y1, y2) <= y <= max(y1, y2) {
+      found.push(x1 + (x2 - x1) * (y - y1) / (y2 - y1))
+    }
+  }
+
+  found.sorted_by(x => x)
+}
+
+// The label's ink is sized as digits of DejaVu Sans or Verdana, the widest of the usual fonts. It
+// has to miss the 0.15 mm line as well, but on a sliver it need only be inside to the micrometer.
+fn expect_label_inside(strip: Str) {
+  label = label_of(strip)
+  clearance = if width_of(strip) >= 2.0 { 0.075 } else { -0.001 }
+  half_width = 0.32 * label.font_size * F64(label.text.size) + clearance
+  top = label.baseline - 0.76 * label.font_size - clearance
+  bottom = label.baseline + 0.1 * label.font_size + clearance
+
+  // A strip bulges outward, so the corners are the first to leave it.
+  for y in [top, bottom] {
+    edges = crossings(outline_of(strip), y)
+    expect edges.size >= 2
+    expect edges[0] <= -half_width and half_width <= edges[edges.size - 1]
+  }
+}
+
+test "the labels of a 4 mm globe in two gores are inside their outlines" {
+  dot = Point { latitude: 0, longitude: 0 }
+  strips = strips_in(printed(Booklet(Layout(:a4, 2, 4 * mm), none, [[dot]])))
+  expect strips.map(strip => copy label_of(strip).text) == ["1/2", "2/2"]
+  for strip in strips { expect_label_inside(strip) }
+}
+
 test "the outlines and the parallels are as wide as their share of the ball" (
   count: GoreCount,
   diameter: Millimeters,
