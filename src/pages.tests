@@ -495,24 +495,29 @@ fn width_of(strip: Str) -> F64 {
   (extent.right - extent.left).round_to(3)
 }
 
-// Returns the parts of the last gore, which have the longest labels. The gore is `width`
-// micrometers across, and has coast down its middle between two latitudes.
-fn last_gore(paper: Paper, count: Int, width: Int, coast: (Latitude, Latitude)) -> List<Text> {
-  layout = Layout(paper, count, (width * count * 113).ceil_div(355))
+// Returns a globe whose last gore, which has the longest labels, is `width` micrometers across and
+// has coast down its middle between two latitudes. It's narrower if the first wouldn't fit the
+// paper.
+fn globe_of(paper: Paper, count: Int, width: Int, coast: (Latitude, Latitude)) -> Booklet {
   longitude = 360_000 - 180_000 / count
   coastline: Coastline = [
     Point { latitude: coast.0, longitude },
     Point { latitude: coast.1, longitude },
   ]
-  booklet = Booklet(layout, none, [coastline])
-  List.filled_by(
-    layout.parts,
-    part => booklet.draw_cell(Cell { gore: count - 1, part, left: 0, top: 0 }).text(),
+  girth = min(
+    (width * 360_000).ceil_div(gores.width(count, count - 1)),
+    189 * mm * 360_000 / gores.width(count, 0),
   )
+  Booklet(Layout(paper, count, (girth * 113).ceil_div(355)), none, [coastline])
 }
 
-fn expect_legible_labels(strips: [Text]) {
-  for strip in strips {
+fn part_of_last_gore(booklet: Booklet, part: Int) -> Text {
+  booklet.draw_cell(Cell { gore: booklet.layout.count - 1, part, left: 0, top: 0 }).text()
+}
+
+fn expect_legible_labels(booklet: Booklet) {
+  for part in 0..booklet.layout.parts {
+    strip = part_of_last_gore(booklet, part)
     expect label_of(strip).font_size <= 2.5
     if width_of(strip) >= 10.0 { expect label_of(strip).font_size >= 2.0 }
   }
@@ -527,14 +532,14 @@ test "with under 100 gores, a strip that's 10 mm wide has a label of 2 to 2.5 mm
   width: GoreWidth,
   coast: (Latitude, Latitude),
 ) {
-  expect_legible_labels(last_gore(paper, count, width, coast))
+  expect_legible_labels(globe_of(paper, count, width, coast))
 }
 
 test "a strip that's barely 10 mm wide has a label of 2 mm, even if only its ends are clear" {
   // On the wider gores, it's the parts at the poles that are near 10 mm.
   (paper, width) = (each(Paper.a4, Paper.tabloid), each(10_000, 10_500, 11_600, 14_200, 20_000))
   for count in 1..=99 {
-    expect_legible_labels(last_gore(paper, count, width, (-50_000, 50_000)))
+    expect_legible_labels(globe_of(paper, count, width, (-50_000, 50_000)))
   }
 }
 
@@ -555,13 +560,17 @@ fn crossings(outline: [(F64, F64)], y: F64) -> List<F64> {
 // has to miss the 0.15 mm line as well, but on a sliver it need only be inside to the micrometer.
 fn expect_label_inside(strip: Str) {
   label = label_of(strip)
+  expect label.font_size > 0.0 or width_of(strip) == 0.0
+
   clearance = if width_of(strip) >= 2.0 { 0.075 } else { -0.001 }
   half_width = 0.32 * label.font_size * F64(label.text.size) + clearance
-  top = label.baseline - 0.76 * label.font_size - clearance
-  bottom = label.baseline + 0.1 * label.font_size + clearance
+
+  // The ink runs from 0.76 of the font size above the baseline to 0.1 below it.
+  middle = label.baseline - 0.33 * label.font_size
+  half_height = max(0.43 * label.font_size + clearance, 0.0)
 
   // A strip bulges outward, so the corners are the first to leave it.
-  for y in [top, bottom] {
+  for y in [middle - half_height, middle + half_height] {
     edges = crossings(outline_of(strip), y)
     expect edges.size >= 2
     expect edges[0] <= -half_width and half_width <= edges[edges.size - 1]
@@ -573,6 +582,37 @@ test "the labels of a 4 mm globe in two gores are inside their outlines" {
   strips = strips_in(printed(Booklet(Layout(:a4, 2, 4 * mm), none, [[dot]])))
   expect strips.map(strip => copy label_of(strip).text) == ["1/2", "2/2"]
   for strip in strips { expect_label_inside(strip) }
+}
+
+// A gore may have many thousands of parts, so this tries those at its ends and in its middle.
+fn expect_labels_inside(booklet: Booklet) {
+  parts = booklet.layout.parts
+  for part in [0, min(1, parts - 1), parts / 2, parts - 1] {
+    expect_label_inside(part_of_last_gore(booklet, part))
+  }
+}
+
+type UpToWidest = Int where 1 <= it <= 189
+
+test "at any size, the whole label is inside its outline" (
+  paper: Paper,
+  count: gores.Count,
+  width: UpToWidest,
+  coast: (Latitude, Latitude),
+) {
+  for unit in [1, 10, 100, mm] {
+    expect_labels_inside(globe_of(paper, count, width * unit, coast))
+  }
+}
+
+test "a label that coast drives toward a pole stays inside a small outline" {
+  count = each(1, 2, 3, 4, 7, 12, 99, 100, 3600)
+  for width in [1, 5, 30, 200, 1000, 2000, 3000, 5000, 7000, 10_000, 15_000, 25_000] {
+    for reach in [0, 10_000, 25_000, 40_000, 70_000] {
+      expect_labels_inside(globe_of(:a4, count, width, (reach, -reach)))
+      expect_labels_inside(globe_of(:a4, count, width, (reach, -90_000)))
+    }
+  }
 }
 
 test "the outlines and the parallels are as wide as their share of the ball" (
