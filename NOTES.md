@@ -22,7 +22,8 @@
 4. The gores close around the ball. Their widths add up to the full circle.
 5. With the pole in its usual place, the output is the same as with no pole option.
 6. Every gore is printed once, at true size, inside the page's margins and clear of the others.
-7. On a globe of fewer than 100 gores, no strip that's 10 mm wide or more has a label under 2 mm.
+7. Every strip has one label, inside its outline, and no two strips of a globe have the same one.
+8. On a globe of fewer than 100 gores, no strip that's 10 mm wide or more has a label under 2 mm.
 
 ## Other rules
 - Gore edges fall on whole millidegrees, so widths can differ by one, and there are at most 360,000 gores.

@@ -49,9 +49,9 @@ Cut along the black outlines. Glue the gores in order from left to right, with t
 the faint parallels lined up. A gore that's too tall for the paper comes in parts, with part 1 at the
 north pole. The gores are sinusoidal, so each parallel is exactly as long as the ball's.
 
-Cutting out takes the captions off, so each strip has a label of its own. `7/12` is gore 7 of 12, and
-`24-2` is part 2 of gore 24. With fewer than 100 gores, a strip that's 10 mm or more across at its
-widest has a label with a font size from 2 to 2.5 mm, even if that puts it over a coast. Any other
+Cutting out takes the captions off, so each strip has a label inside its outline. `7/12` is gore 7 of
+12, and `24-2` is part 2 of gore 24. With fewer than 100 gores, a strip that's 10 mm or more across at
+its widest has a label with a font size from 2 to 2.5 mm, even if that puts it over a coast. Any other
 strip's label may shrink as far as it has to, and may be too small to read.
 
 ## What's proved

@@ -18,6 +18,10 @@ const parallel_spacing = 15_000
 const full_font_size = 2.5
 const legible_font_size = 2.0
 
+// The box that a label takes up, in font sizes. It has room to spare in any usual sans-serif font.
+const character_width = 0.7
+const label_height = 1.5
+
 // XML readers refuse an attribute of many megabytes, so a detailed coast takes several paths.
 const pieces_per_path = 1000
 
@@ -28,15 +32,20 @@ pub data Strip { count: Count, diameter: Length, gore: Int, band: Band } where 0
 fn Strip.west(self) -> Int { edge(@count, @gore) }
 fn Strip.east(self) -> Int { edge(@count, @gore + 1) }
 
+fn Strip.mm_per_millidegree(self) -> F64 { pi * F64(@diameter) / F64(mm) / F64(full_turn) }
+fn Strip.height(self) -> F64 { F64(@band.height()) * @mm_per_millidegree() }
+fn Strip.latitude_at(self, y: F64) -> F64 { F64(@band.north) - y / @mm_per_millidegree() }
+
 fn Strip.project(self, latitude: F64, longitude: F64) -> (F64, F64) {
-  mm_per_millidegree = pi * F64(@diameter) / F64(mm) / F64(full_turn)
   from_center = longitude - F64(@west() + @east()) / 2.0
   x = from_center * (latitude / 1000.0).to_radians().cos()
   y = F64(@band.north) - latitude
-  (x * mm_per_millidegree, y * mm_per_millidegree)
+  (x * @mm_per_millidegree(), y * @mm_per_millidegree())
 }
 
-fn number(millimeters: F64) -> Text { millimeters.round_to(3).to_fixed(3).without_trailing_zeros() }
+fn number(millimeters: F64, decimals: Size = 3) -> Text {
+  millimeters.round_to(decimals).to_fixed(decimals).without_trailing_zeros()
+}
 
 fn Strip.coordinates(self, latitude: F64, longitude: F64) -> Text {
   (x, y) = @project(latitude, longitude)
@@ -103,11 +112,28 @@ fn Strip.parallels(self) -> List<Html> {
 // Where a label could go: centered on the strip, just above the line at `y`.
 data LabelSpot { y: F64, font_size: F64, half_width: F64 }
 
-fn Strip.label_spot(self, text: Str, twelfths_down: Int) -> LabelSpot {
-  latitude = F64(@band.north) - F64(@band.height() * twelfths_down) / 12.0
-  (room, y) = @project(latitude, F64(@east()))
-  font_size = min(full_font_size, 2.0 * room / F64(text.size))
-  LabelSpot { y, font_size, half_width: 0.35 * font_size * F64(text.size) }
+// Returns how far from the center line a label may reach at `y`. That stops short of the outline by
+// the line's own thickness, or halfway to it on a sliver.
+fn Strip.room_at(self, y: F64) -> F64 {
+  if not (0.0 < y < @height()) { return 0.0 }
+
+  (to_outline, _) = @project(@latitude_at(y), F64(@east()))
+  max(to_outline - 0.15, to_outline / 2.0)
+}
+
+// A strip bulges outward, so a label that fits at its foot and at its top fits all the way.
+fn Strip.label_spot(self, text: Str, y: F64, max_size: F64) -> LabelSpot {
+  half_width_per_size = character_width * F64(text.size) / 2.0
+  fits_foot = min(max_size, @room_at(y) / half_width_per_size)
+  font_size = min(fits_foot, @room_at(y - label_height * fits_foot) / half_width_per_size)
+  LabelSpot { y, font_size, half_width: half_width_per_size * font_size }
+}
+
+// A short, wide gore has the most room across its middle, where a label takes up to two thirds of
+// its height.
+fn Strip.centered_label_spot(self, text: Str) -> LabelSpot {
+  box_height = min(label_height * full_font_size, @height() * 2.0 / 3.0)
+  @label_spot(text, (@height() + box_height) / 2.0, box_height / label_height)
 }
 
 // Judges by the box around the piece's ends, which is close enough for placing a label.
@@ -117,13 +143,17 @@ fn Strip.runs_through(self, piece: Piece, spot: LabelSpot) -> Bool {
   min(x1, x2) <= spot.half_width
     and max(x1, x2) >= -spot.half_width
     and min(y1, y2) <= spot.y
-    and max(y1, y2) >= spot.y - 1.5 * spot.font_size
+    and max(y1, y2) >= spot.y - label_height * spot.font_size
 }
 
 // Returns the spots where a label would be legible, or else nearly as large as it can be. Those
 // nearest the middle come first.
 fn Strip.label_spots(self, text: Str) -> List<LabelSpot> {
-  spots = [6, 7, 5, 8, 4, 9, 3].map(twelfths => @label_spot(text, twelfths))
+  var spots = [6.0, 7.0, 5.0, 8.0, 4.0, 9.0, 3.0].map(
+    twelfths => @label_spot(text, @height() * twelfths / 12.0, full_font_size)
+  )
+  spots.push(@centered_label_spot(text))
+
   largest = spots.map(spot => spot.font_size).max_by(size => size) else 0.0
   least = if largest >= legible_font_size { legible_font_size } else { 0.8 * largest }
   spots.filter(spot => spot.font_size >= least)
@@ -136,8 +166,11 @@ fn Strip.label(self, text: Str, pieces: [Piece]) -> Html {
   spot = spots.first_where(each_spot => not pieces.any(piece => @runs_through(piece, each_spot)))
     else spots[0]
   baseline = number(spot.y - spot.font_size / 2.0)
+
+  // On a sliver, rounding to a micrometer could take the label over the outline, or to nothing.
+  font_size = number(spot.font_size, decimals: 6)
   """
-    <text class="label" y="{baseline}" font-size="{number(spot.font_size)}" fill="#7b8f9c">{text}</text>
+    <text class="label" y="{baseline}" font-size="{font_size}" fill="#7b8f9c">{text}</text>
     """
 }
 
