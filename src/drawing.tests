@@ -56,6 +56,13 @@ test "a label steps aside for coast, if there's a clear spot" {
   expect second_of_twelve.label("2/12", [all_the_way]).text().contains(`y="88.75"`)
 }
 
+test "a label finds the clear spot that a long coast leaves" {
+  slanting = Piece { gore: 1, start: at(80, 31), end: at(-80, 59) }
+  most_of_the_way = Piece { gore: 1, start: at(55, 45), end: at(-55, 45) }
+  expect second_of_twelve.label("2/12", [slanting]).text().contains(`y="118.75"`)
+  expect second_of_twelve.label("2/12", [most_of_the_way]).text().contains(`y="148.751"`)
+}
+
 test "a long coast loses nothing where it goes on in a new path" {
   pieces = List.filled_by(2500, step => Piece {
     gore: 1,
