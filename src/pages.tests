@@ -556,21 +556,24 @@ fn crossings(outline: [(F64, F64)], y: F64) -> List<F64> {
   found.sorted_by(x => x)
 }
 
-// The label's ink is sized as digits of DejaVu Sans or Verdana, the widest of the usual fonts. It
-// has to miss the 0.15 mm line as well, but on a sliver it need only be inside to the micrometer.
+// A label's ink is sized as digits of DejaVu Sans or Verdana, the widest of the usual fonts. It
+// runs from 0.76 of the font size above the baseline to 0.1 below it.
+fn Label.half_width(self) -> F64 { 0.32 * @font_size * F64(@text.size) }
+fn Label.half_height(self) -> F64 { 0.43 * @font_size }
+fn Label.middle(self) -> F64 { @baseline - 0.33 * @font_size }
+
+// The ink has to miss the 0.15 mm line too, but on a sliver it need only be inside to the
+// micrometer.
 fn expect_label_inside(strip: Str) {
   label = label_of(strip)
   expect label.font_size > 0.0 or width_of(strip) == 0.0
 
   clearance = if width_of(strip) >= 2.0 { 0.075 } else { -0.001 }
-  half_width = 0.32 * label.font_size * F64(label.text.size) + clearance
-
-  // The ink runs from 0.76 of the font size above the baseline to 0.1 below it.
-  middle = label.baseline - 0.33 * label.font_size
-  half_height = max(0.43 * label.font_size + clearance, 0.0)
+  half_width = label.half_width() + clearance
+  half_height = max(label.half_height() + clearance, 0.0)
 
   // A strip bulges outward, so the corners are the first to leave it.
-  for y in [middle - half_height, middle + half_height] {
+  for y in [label.middle() - half_height, label.middle() + half_height] {
     edges = crossings(outline_of(strip), y)
     expect edges.size >= 2
     expect edges[0] <= -half_width and half_width <= edges[edges.size - 1]
@@ -613,6 +616,57 @@ test "a label that coast drives toward a pole stays inside a small outline" {
       expect_labels_inside(globe_of(:a4, count, width, (reach, -90_000)))
     }
   }
+}
+
+// Returns points along a strip's coast, at most a twentieth of a degree apart.
+fn coast_points(strip: Str) -> List<(F64, F64)> {
+  var points = List<(F64, F64)>()
+  for stroke in strokes_in(strip) {
+    for at in 1..stroke.size {
+      ((x1, y1), (x2, y2)) = (stroke[at - 1], stroke[at])
+      for step in 0..=20 {
+        points.push((x1 + (x2 - x1) * F64(step) / 20.0, y1 + (y2 - y1) * F64(step) / 20.0))
+      }
+    }
+  }
+
+  points
+}
+
+type SmallGlobe = Int where 40 <= it <= 160
+type DegreesFromPole = Int where 0 <= it <= 90
+type DegreesEast = Int where 0 <= it < 45
+
+test "a label is clear of coast if its strip has a clear stretch to hold it" (
+  diameter: SmallGlobe,
+  from_poles: (DegreesFromPole, DegreesFromPole),
+  east: (DegreesEast, DegreesEast, DegreesEast),
+) {
+  coastline: Coastline = [
+    Point { latitude: (90 - from_poles.0) * 1000, longitude: east.0 * 1000 },
+    Point { latitude: 0, longitude: east.1 * 1000 },
+    Point { latitude: (from_poles.1 - 90) * 1000, longitude: east.2 * 1000 },
+  ]
+  booklet = Booklet(Layout(:a4, 8, diameter * mm), none, [coastline])
+  strip = booklet.draw_cell(Cell { gore: 0, part: 0, left: 0, top: 0 }).text()
+  (outline, coast) = (outline_of(strip), coast_points(strip))
+
+  // The stretch is 5 mm wide. It's 3.2 mm long for the label, and a 24th of the strip to spare.
+  length = 3.2 + height_of(strip) / 24.0
+  has_clear_stretch = List
+    .filled_by(100, percent => height_of(strip) * F64(percent) / 100.0)
+    .any(top => {
+      [top, top + length].all(y => crossings(outline, y).any(x => x >= 2.5))
+        and not coast.any(((x, y)) => x.abs() <= 2.5 and top <= y <= top + length)
+    })
+
+  label = label_of(strip)
+  is_over_coast = coast.any(((x, y)) => {
+    x.abs() <= label.half_width() + 0.15
+      and (y - label.middle()).abs() <= label.half_height() + 0.15
+  })
+
+  expect not (has_clear_stretch and is_over_coast)
 }
 
 test "the outlines and the parallels are as wide as their share of the ball" (
