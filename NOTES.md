@@ -34,6 +34,6 @@
 - A longitude is refused if its millidegrees don't fit in 64 bits, which is past about 9e15 degrees.
 - With a moved pole, the captions, the equator and the parallels are those of the new globe, and the footer names the pole.
 - The parts of a tall gore are bands of equal height, to the millidegree, numbered from the north. Coast that runs along a cut is drawn on both.
-- A label stands upright, in the clear spot nearest its strip's middle. To get clear of coast it may shrink to 2 mm, or by a fifth if the strip has no room for 2 mm. Failing that, it goes over the coast.
+- A label stands upright, on its strip's center line, in a clear spot near the middle. Spots are a 24th of the strip apart. To get clear of coast it may shrink to 2 mm, or by a fifth if the strip has no room for 2 mm. Failing that, it goes over the coast.
 - `--out` makes its folder and replaces pages of the same name. It removes nothing, so pages from a run with another page count stay.
 - A run of `--out` that's killed leaves no half-written page, but may leave a hidden temporary file in the folder.

@@ -22,6 +22,12 @@ const legible_font_size = 2.0
 const character_width = 0.7
 const label_height = 1.5
 
+// The lines that a label may stand on, in 24ths of the way down its strip, from the middle outward.
+// The even ones come first, since on a whole gore they're the parallels, which then miss the label.
+const label_lines = [
+  12, 14, 10, 16, 8, 18, 6, 20, 4, 22, 2, 13, 11, 15, 9, 17, 7, 19, 5, 21, 3, 23, 1,
+]
+
 // XML readers refuse an attribute of many megabytes, so a detailed coast takes several paths.
 const pieces_per_path = 1000
 
@@ -136,35 +142,46 @@ fn Strip.centered_label_spot(self, text: Str) -> LabelSpot {
   @label_spot(text, (@height() + box_height) / 2.0, box_height / label_height)
 }
 
-// Judges by the box around the piece's ends, which is close enough for placing a label.
-fn Strip.runs_through(self, piece: Piece, spot: LabelSpot) -> Bool {
-  (x1, y1) = @project(F64(piece.start.latitude), F64(piece.start.longitude))
-  (x2, y2) = @project(F64(piece.end.latitude), F64(piece.end.longitude))
-  min(x1, x2) <= spot.half_width
-    and max(x1, x2) >= -spot.half_width
-    and min(y1, y2) <= spot.y
-    and max(y1, y2) >= spot.y - label_height * spot.font_size
+// Returns the latitudes that a spot covers, rounded outward.
+fn Strip.band_around(self, spot: LabelSpot) -> Band {
+  north = @latitude_at(spot.y - label_height * spot.font_size).ceil()
+  south = @latitude_at(spot.y).floor()
+  Band {
+    north: north.to_int_clamped(@band.south, @band.north),
+    south: south.to_int_clamped(@band.south, @band.north),
+  }
 }
 
-// Returns the spots where a label would be legible, or else nearly as large as it can be. Those
-// nearest the middle come first.
+fn Strip.is_clear(self, spot: LabelSpot, pieces: [Piece]) -> Bool {
+  band = @band_around(spot)
+  pieces.all(piece => {
+    beside = band.trim(piece) else return true
+    (x1, _) = @project(F64(beside.start.latitude), F64(beside.start.longitude))
+    (x2, _) = @project(F64(beside.end.latitude), F64(beside.end.longitude))
+    min(x1, x2) > spot.half_width or max(x1, x2) < -spot.half_width
+  })
+}
+
+// Returns the spots where a label would be legible, or else nearly as large as it can be, best
+// first.
 fn Strip.label_spots(self, text: Str) -> List<LabelSpot> {
-  var spots = [6.0, 7.0, 5.0, 8.0, 4.0, 9.0, 3.0].map(
-    twelfths => @label_spot(text, @height() * twelfths / 12.0, full_font_size)
-  )
+  var spots =
+    label_lines.map(line => @label_spot(text, @height() * F64(line) / 24.0, full_font_size))
   spots.push(@centered_label_spot(text))
 
   largest = spots.map(spot => spot.font_size).max_by(size => size) else 0.0
   least = if largest >= legible_font_size { legible_font_size } else { 0.8 * largest }
-  spots.filter(spot => spot.font_size >= least)
+  spots.retain(spot => spot.font_size >= least)
+
+  // At its least size, the label may fit a gap in the coast that's too small for it otherwise.
+  spots + spots.map(spot => @label_spot(text, spot.y, least))
 }
 
 // The label stays with the strip once it's cut out, and shows which end is north. Its size comes
 // before keeping clear of coast.
 fn Strip.label(self, text: Str, pieces: [Piece]) -> Html {
   spots = @label_spots(text)
-  spot = spots.first_where(each_spot => not pieces.any(piece => @runs_through(piece, each_spot)))
-    else spots[0]
+  spot = spots.first_where(each_spot => @is_clear(each_spot, pieces)) else spots[0]
   baseline = number(spot.y - spot.font_size / 2.0)
 
   // On a sliver, rounding to a micrometer could take the label over the outline, or to nothing.
