@@ -7,8 +7,6 @@
 - **Where does the first gore start?** Here it starts at longitude 0, and the gores run east.
 - **Does "filled with its share of coastline" ask for shaded land?** Here it doesn't. A polyline
   needn't close and has no inside, so coastlines are drawn as lines.
-- **Is input with no points a mistake?** Here it makes a blank globe to draw on, so a failed command
-  that's piped in goes unnoticed. The other way is to refuse it, and have an option for a blank globe.
 - **Should a segment from longitude -180 to 180 go around the world?** Here every segment goes the
   short way, so that one is a dot. The other way is to follow the longitudes as written, and then 170
   to -170 would no longer cross the date line.
@@ -24,6 +22,7 @@
 6. Every gore is printed once, at true size, inside the page's margins and clear of the others.
 7. Every strip has one label, inside its outline, and no two strips of a globe have the same one.
 8. On a globe of fewer than 100 gores, no strip that's 10 mm wide or more has a label under 2 mm.
+9. A blank globe is never made without a word.
 
 ## Other rules
 - Gore edges fall on whole millidegrees, so widths can differ by one, and there are at most 360,000 gores.

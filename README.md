@@ -39,6 +39,9 @@ past 360. Points are kept to a thousandth of a degree.
 A segment is straight on a plain latitude and longitude grid, and goes the short way around. So 170
 to -170 crosses the date line, and a line all the way around needs points in between.
 
+Input with no points makes a blank globe to draw on, and exits with 0. Once its pages are printed or
+saved, it writes `gores: no coastlines were given, so the globe is blank` to standard error.
+
 ## Making the globe
 
 Print at 100%, and check the 50 mm line at the foot of the page. The one long SVG is spaced so that

@@ -106,9 +106,15 @@ fn write_pages(booklet: Booklet, out: Path?) {
 
 fn run(options: Options) {
   plan = plan_layout(options)
-  booklet = Booklet(plan, options.pole?.place, read_coastlines(options.file?.path()))
+  coastlines = read_coastlines(options.file?.path())
+  booklet = Booklet(plan, options.pole?.place, coastlines)
   write_pages(booklet, options.out?.path()) catch e {
     fail Failure { exit_code: lost_output, message: "the output is incomplete: {e}" }
+  }
+
+  // A blank globe is good for drawing on, but it may mean that a command before the pipe failed.
+  if coastlines.is_empty() {
+    io.print_error("gores: no coastlines were given, so the globe is blank")
   }
 }
 

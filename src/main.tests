@@ -121,11 +121,53 @@ test "lines that end in a bare CR make the same globe" with scenarios {
   })
 }
 
-test "no coastlines make a blank globe" with scenarios {
+const blank_notice = "gores: no coastlines were given, so the globe is blank\n"
+
+test "no coastlines make a blank globe, and a line that says so" with scenarios {
   with_tool(() => {
-    svg = run_command("-d 2in -n 7 --paper letter", input: "").stdout
+    result = run_command("-d 2in -n 7 --paper letter", input: each("", "\n \r\n", "# 10 20"))
+    expect result.exit_code == 0 and result.stderr == blank_notice
+
+    svg = result.stdout
     expect svg.contains(`width="215.9mm" height="279.4mm"`)
     expect gores_in(svg).size == 7 and not svg.contains(`class="coast"`)
+  })
+}
+
+test "a blank globe is saved with one line that says so" with scenarios {
+  with_tool(() => {
+    write_file("coast.txt", "# Nothing yet.\n\n# 10 20\n")
+    options = each("-d 100 -o pages", "coast.txt -d 100 --pole 10,20 -o pages")
+    expect run_command(options, input: "") == CommandResult { stderr: blank_notice }
+    for number in 1..=2 {
+      page = read_file("pages/page-{number}-of-2.svg") else ""
+      expect gores_in(page).size == 6 and not page.contains(`class="coast"`)
+    }
+  })
+}
+
+test "a globe is called blank just when no coast is drawn on it" (lines: [Point?], pole: Point?)
+    with scenarios {
+  with_tool(() => {
+    input = lines.map(line => if line is some(place) { "{Pole { place }}" } else { "" }).join("\n")
+    option = if pole is some(place) { " --pole {Pole { place }}" } else { "" }
+    result = run_command("-d 20 -n 3{option}", input: input)
+    expect result.exit_code == 0
+    expect result.stderr == if result.stdout.contains(`class="coast"`) { "" } else { blank_notice }
+    expect (result.stderr == "") == lines.any(line => line != none)
+  })
+}
+
+test "a run with no coastlines that fails gives only its own error" with scenarios {
+  with_tool(() => {
+    expect run_command("-d 2000 -n 6", input: "") == refused(
+      2,
+      "a gore would be 1047.198 mm wide, which doesn't fit a4 paper: use more gores or larger paper",
+    )
+
+    unsaved = run_command("-d 100 --out earth", input: "")
+    expect unsaved.exit_code == 3 and unsaved.stderr.count("\n") == 1
+    expect unsaved.stderr.starts_with("gores: the output is incomplete: ")
   })
 }
 

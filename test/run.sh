@@ -22,6 +22,10 @@ printf '0 20\n20 40\n' > coast
 expect_exit 0 "$PROGRAM" coast --diameter 100
 expect_text out 'Gore 12'
 
+expect_exit 0 "$PROGRAM" --diameter 100 < /dev/null
+expect_text out 'Gore 12'
+expect_text err 'gores: no coastlines were given, so the globe is blank'
+
 printf '0 20\nland ho\n' > bad
 expect_exit 1 "$PROGRAM" bad --diameter 100
 expect_text err 'line 2'
