@@ -1,15 +1,7 @@
 # Notes
 
 ## Open questions about the spec
-- **What does moving the pole mean?** Here `--pole LAT,LON` names the place on the supplied map that
-  becomes the top of the globe. The map is tipped the shortest way, with no twist about the new
-  axis, so latitude 90 is the usual place whatever longitude comes with it.
-- **Where does the first gore start?** Here it starts at longitude 0, and the gores run east.
-- **Does "filled with its share of coastline" ask for shaded land?** Here it doesn't. A polyline
-  needn't close and has no inside, so coastlines are drawn as lines.
-- **Should a segment from longitude -180 to 180 go around the world?** Here every segment goes the
-  short way, so that one is a dot. The other way is to follow the longitudes as written, and then 170
-  to -170 would no longer cross the date line.
+None.
 
 ## Rules that must always hold
 1. No coastline goes missing. Every point lands in exactly one gore, or on the edge that two share.
@@ -25,6 +17,10 @@
 9. A blank globe is never made without a word.
 
 ## Other rules
+- `--pole` tips the map the shortest way, with no twist about the new axis, so latitude 90 is the usual place whatever longitude comes with it.
+- Gore 1 starts at longitude 0, and the gores run east.
+- Coastlines are drawn as lines, and land isn't shaded.
+- A segment from longitude -180 to 180 goes the short way like any other, so on one parallel it's a dot.
 - Gore edges fall on whole millidegrees, so widths can differ by one, and there are at most 360,000 gores.
 - A segment whose ends are exactly half a turn apart runs east if its second longitude, as written, is the larger, and west if not.
 - Coast that runs along an edge is drawn once, on the gore to the east.

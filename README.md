@@ -85,7 +85,7 @@ draw.
 
 ## What's only tested
 
-- Reading coastlines and options, and saving every page with `--out`.
+- Reading coastlines and options, saving every page with `--out`, and saying that a globe is blank.
 - That the rotation for a moved pole puts places where they belong, that its short segments follow the
   coast, and that working them out comes to an end.
 - The paper sizes, and all of the drawing, including that it draws each space with the pieces that
@@ -94,7 +94,9 @@ draw.
 Tests measure the finished SVG as if it were glued on the ball, with the pole in place and moved, and
 with gores whole and in parts. They check that points and whole segments land in their places with no
 stray coast, and that coasts meet across seams and cuts. They also check that each outline is at true
-size, labeled and clear of the others, and the 50 mm line and the `@page` size on each kind of paper.
+size and clear of the others, and the 50 mm line and the `@page` size on each kind of paper. Labels
+are checked for their wording, their size, and that they're inside the outline and clear of coast,
+taking each character to be as wide as a digit of DejaVu Sans.
 Where Chromium is installed, test/print.py prints over 70 pages to PDF on each kind of paper, and
 measures every sheet's margins and 50 mm line. No test runs a printer, so still check that line.
 

@@ -121,6 +121,14 @@ test "lines that end in a bare CR make the same globe" with scenarios {
   })
 }
 
+test "a segment from -180 to 180 on one parallel is a dot on gore 7" with scenarios {
+  with_tool(() => {
+    saved = saved_gores("-d 100", "10 -180\n10 180\n", page_count: 2)
+    expect saved.size == 12 and saved.count(gore => gore.contains(`class="coast"`)) == 1
+    expect saved[6].contains(`class="coast" d="M-12.891,69.813L-12.891,69.813"`)
+  })
+}
+
 const blank_notice = "gores: no coastlines were given, so the globe is blank\n"
 
 test "no coastlines make a blank globe, and a line that says so" with scenarios {
