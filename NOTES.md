@@ -15,11 +15,17 @@ None.
 7. Every strip has one label, inside its outline, and no two strips of a globe have the same one.
 8. On a globe of fewer than 100 gores, no strip that's 10 mm wide or more has a label under 2 mm.
 9. A blank globe is never made without a word.
+10. The map alone decides whether a place is land. No diameter, gore count, paper or pole changes
+    that, so the colors match across every seam and cut.
+11. `--shade` colors all of each strip and nothing outside its outline, beneath every line and label.
+    It moves and resizes nothing, and without it nothing is colored.
 
 ## Other rules
 - `--pole` tips the map the shortest way, with no twist about the new axis, so latitude 90 is the usual place whatever longitude comes with it.
 - Gore 1 starts at longitude 0, and the gores run east.
-- Coastlines are drawn as lines, and land isn't shaded.
+- Whether a coastline is closed is judged once its points are rounded to millidegrees. At a pole its ends need the same longitude too, so `90 0` doesn't close on `90 50`.
+- A closed coastline that goes around the globe an even number of times encloses neither pole.
+- With `--shade`, the captions and the footer stay black. Only the label inside the outline changes color.
 - A segment from longitude -180 to 180 goes the short way like any other, so on one parallel it's a dot.
 - Gore edges fall on whole millidegrees, so widths can differ by one, and there are at most 360,000 gores.
 - A segment whose ends are exactly half a turn apart runs east if its second longitude, as written, is the larger, and west if not.
