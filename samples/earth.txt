@@ -291,6 +291,7 @@
 28 34.8
 27.8 34.2
 29.9 32.5
+31.2 32.3
 
 # The Americas
 8.7 -77.4
