@@ -1,28 +1,12 @@
 // These tests read the finished SVG back, as someone with a ruler would, and turn what's drawn into
 // places on the ball. They share no geometry with the program.
 import math { pi }
-import vectors { Vec3, vec3 }
 import ./layout { Paper }
+import ./measure {
+  Mark, between, corners, distance, height_of, is_along, mark_of, outline_of, places_along,
+  position_of, strips_in, tipped, to_number,
+}
 import ./points { Latitude }
-
-// A place on the ball, in degrees.
-data Mark { latitude: F64, longitude: F64 }
-
-fn between(text: Str, opening: Str, closing: Str) -> Text {
-  rest = text.cut_text(opening).1 else panic("the SVG has no {opening}")
-  rest.cut_text(closing).0
-}
-
-fn to_number(text: Str) -> F64 { text.to_float() else panic("{text} isn't a number") }
-
-// Returns the corners of a path that's made of M and L commands, as (x, y).
-fn corners(path: Str) -> List<(F64, F64)> {
-  commands = path.replace("M", " ").replace("L", " ").replace("Z", "")
-  commands.words().map(pair => {
-    (x, y) = pair.cut(',')
-    (to_number(x), to_number(y else ""))
-  })
-}
 
 fn printed(booklet: Booklet) -> Text { printed_pages(booklet, 0, booklet.layout.page_count()) }
 
@@ -31,8 +15,6 @@ fn printed_pages(booklet: Booklet, first: Int, end: Int) -> Text {
   booklet.write_svg(first, end, bytes => svg.extend(bytes))
   svg.into_text() else panic("the SVG isn't UTF-8")
 }
-
-fn strips_in(svg: Str) -> List<Str> { copy svg.split_text(`<g class="gore"`).list()[1..] }
 
 // Returns the corners of each stroke of a strip's coast. The pen lifts between strokes.
 fn strokes_in(strip: Str) -> List<List<(F64, F64)>> {
@@ -92,35 +74,6 @@ test "every point is drawn at its place on the ball" (
   }
 }
 
-fn mark_of(point: Point) -> Mark {
-  Mark {
-    latitude: F64(point.latitude) / 1000.0,
-    longitude: F64(point.longitude % 360_000) / 1000.0,
-  }
-}
-
-// Returns where a place goes when `pole` slides up its own meridian to the top of the ball.
-fn tipped(pole: Point?, place: Mark) -> Mark {
-  top = mark_of(pole else return place)
-  from_meridian = position_of(Mark { ..place, longitude: place.longitude - top.longitude })
-  angle = (90.0 - top.latitude).to_radians()
-  x = from_meridian.x * angle.cos() - from_meridian.z * angle.sin()
-  z = from_meridian.x * angle.sin() + from_meridian.z * angle.cos()
-  y = from_meridian.y
-  Mark {
-    latitude: z.atan2((x * x + y * y).sqrt()).to_degrees(),
-    longitude: top.longitude + y.atan2(x).to_degrees(),
-  }
-}
-
-// The ball is 360 around, so that short distances are in degrees.
-fn position_of(mark: Mark) -> Vec3<F64> {
-  (up, around) = (mark.latitude.to_radians(), mark.longitude.to_radians())
-  vec3(up.cos() * around.cos(), up.cos() * around.sin(), up.sin()) * (180.0 / pi)
-}
-
-fn distance(a: Mark, b: Mark) -> F64 { (position_of(a) - position_of(b)).length() }
-
 test "with a moved pole, every point is drawn where the tipped ball has it" (
   count: GoreCount,
   diameter: Millimeters,
@@ -133,30 +86,6 @@ test "with a moved pole, every point is drawn where the tipped ball has it" (
     place = tipped(pole, mark_of(point))
     expect marks.any(mark => distance(mark, place) <= 0.003)
   }
-}
-
-// Returns places along a segment, at most a degree apart.
-fn places_along(start: Point, end: Point) -> List<Mark> {
-  (from, to) = (mark_of(start), mark_of(end))
-  var east = (end.longitude % 360_000 - start.longitude % 360_000).floor_mod(360_000)
-  if east > 180_000 or (east == 180_000 and end.longitude < start.longitude) { east -= 360_000 }
-
-  List.filled_by(181, step => Mark {
-    latitude: from.latitude + (to.latitude - from.latitude) * F64(step) / 180.0,
-    longitude: from.longitude + F64(east) / 1000.0 * F64(step) / 180.0,
-  })
-}
-
-// Whether a position is within 0.015 degrees of a line. That allows for rounding, and for the sag
-// of steps of a degree, which is up to 0.005 in each of the tipping, the drawing and the measuring.
-fn is_along(line: [Vec3<F64>], position: Vec3<F64>) -> Bool {
-  for at in 1..line.size {
-    (step, offset) = (line[at] - line[at - 1], position - line[at - 1])
-    fraction = (offset.dot(step) / max(step.dot(step), 1e-18)).clamp(0.0, 1.0)
-    if (offset - step * fraction).length() <= 0.015 { return true }
-  }
-
-  false
 }
 
 fn expect_drawn_whole(layout: Layout, pole: Point?, start: Point, end: Point) {
@@ -221,14 +150,6 @@ test "a coast around the world meets itself across every seam" (
     half_width = pi * 150.0 * (east_y / 75.0).sin() / F64(count) / 2.0
     expect (east_x - half_width).abs() <= 0.002 and (west_x + half_width).abs() <= 0.002
   }
-}
-
-fn outline_of(strip: Str) -> List<(F64, F64)> {
-  corners(between(strip, `class="outline" d="`, `"`))
-}
-
-fn height_of(strip: Str) -> F64 {
-  outline_of(strip).map(corner => corner.1).max_by(y => y) else 0.0
 }
 
 // Returns the strokes of a gore whose parts have been laid end to end, with y from the north pole.
