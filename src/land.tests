@@ -1,4 +1,6 @@
+import ./atlas { Sketch, coastlines_of, is_land, is_on_coast, scattered_places }
 import ./coast_file
+import ./measure { Mark }
 
 fn at(latitude: Int, longitude: Int) -> Point {
   Point { latitude: latitude * 1000, longitude: longitude * 1000 }
@@ -22,4 +24,54 @@ test "every coastline of the sample Earth is closed" {
   for line in earth.split('\n') { parser.add_lines(line) }
   coastlines = parser.finish()
   expect coastlines.size > 30 and coastlines.all(coastline => is_closed(coastline))
+}
+
+// Returns a ring that passes through each latitude in turn, going a third of the way around each
+// time.
+fn around(latitudes: [Int], step: Int) -> Coastline {
+  List.filled_by(latitudes.size + 1, index => at(latitudes[index % latitudes.size], step * index))
+}
+
+test "a ring that goes around an odd number of times encloses the pole on its own side" {
+  step = each(120, -120)
+  expect encloses_north_pole(around([40, 40, 40], step))
+  expect encloses_north_pole(around([-50, -50, 51], step))
+  expect encloses_north_pole(around([10, 20, 30, 10, 20, 30, 5, 5, 5], step))
+  expect not encloses_north_pole(around([0, 0, 0], step))
+  expect not encloses_north_pole(around([50, 50, -50], step))
+  expect not encloses_north_pole(around([80, 80, 80, 70, 70, 70], step))
+}
+
+// Walks down a place's meridian, as Land's comment describes.
+fn Land.has(self, place: Mark) -> Bool {
+  longitude = ((place.longitude + 720.0) % 360.0) * 1000.0
+  steps_over = @shores.flat_map(shore => shore).count(piece => {
+    (start, end) = (piece.start, piece.end)
+    along = (longitude - F64(start.longitude)) / F64(end.longitude - start.longitude)
+    latitude = F64(start.latitude) + F64(end.latitude - start.latitude) * along
+    (F64(start.longitude) <= longitude) != (F64(end.longitude) <= longitude)
+      and latitude > place.latitude * 1000.0
+  })
+
+  @starts_on_land != (steps_over % 2 == 1)
+}
+
+type FewGores = Int where 1 <= it <= 13
+
+test "the land is what's inside an odd number of closed coastlines" (
+  count: FewGores,
+  sketch: Sketch,
+) {
+  coastlines = coastlines_of(sketch)
+  land = Land(count, coastlines)
+  for place in scattered_places(100) {
+    expect land.has(place) == is_land(coastlines, place) or is_on_coast(coastlines, place)
+  }
+}
+
+test "neither the order nor the direction of coastlines matters" (count: FewGores, sketch: Sketch) {
+  coastlines = coastlines_of(sketch)
+  land = Land(count, coastlines)
+  backward = Land(count, coastlines.reversed().map(coastline => coastline.reversed()))
+  for place in scattered_places(100) { expect backward.has(place) == land.has(place) }
 }
