@@ -1,6 +1,6 @@
-import ./atlas { Sketch, coastlines_of, is_land, is_on_coast, scattered_places }
+import ./atlas { Corner, Sketch, coastlines_of, is_land, is_on_coast, scattered_places }
 import ./coast_file
-import ./measure { Mark }
+import ./measure { Mark, tipped }
 
 fn at(latitude: Int, longitude: Int) -> Point {
   Point { latitude: latitude * 1000, longitude: longitude * 1000 }
@@ -63,7 +63,7 @@ test "the land is what's inside an odd number of closed coastlines" (
   sketch: Sketch,
 ) {
   coastlines = coastlines_of(sketch)
-  land = Land(count, coastlines)
+  land = Land(count, none, coastlines)
   for place in scattered_places(100) {
     expect land.has(place) == is_land(coastlines, place) or is_on_coast(coastlines, place)
   }
@@ -71,7 +71,45 @@ test "the land is what's inside an odd number of closed coastlines" (
 
 test "neither the order nor the direction of coastlines matters" (count: FewGores, sketch: Sketch) {
   coastlines = coastlines_of(sketch)
-  land = Land(count, coastlines)
-  backward = Land(count, coastlines.reversed().map(coastline => coastline.reversed()))
+  land = Land(count, none, coastlines)
+  backward = Land(count, none, coastlines.reversed().map(coastline => coastline.reversed()))
   for place in scattered_places(100) { expect backward.has(place) == land.has(place) }
+}
+
+fn expect_land_carried_along(pole: Point, coastlines: [Coastline]) {
+  land = Land(5, pole, coastlines)
+  for place in scattered_places(40) {
+    expect land.has(tipped(pole, place)) == is_land(coastlines, place)
+      or is_on_coast(coastlines, place)
+  }
+}
+
+test "a moved pole carries the land along" (pole: Corner, sketch: Sketch) {
+  expect_land_carried_along(pole.point(), coastlines_of(sketch))
+}
+
+test "the land is the same with either pole on a coast's point" (sketch: Sketch) {
+  coastlines = coastlines_of(sketch)
+  for point in coastlines.flat_map(coastline => coastline).first_items(3) {
+    opposite = Point { latitude: -point.latitude, longitude: point.longitude % 360_000 + 180_000 }
+    for pole in [point, opposite] { expect_land_carried_along(pole, coastlines) }
+  }
+}
+
+test "the land is the same with the pole on a coast, or a millidegree to either side" {
+  island = [at(-40, -50), at(-40, 50), at(40, 50), at(40, -50), at(-40, -50)]
+  near = each(at(40, 0), at(40, 50), at(7, -50), at(-40, 180), at(0, 100), at(-90, 0))
+  for (north, east) in [(0, 0), (1, 0), (0, 1), (1, 1), (0, -1)] {
+    pole = Point { latitude: near.latitude + north, longitude: near.longitude + east }
+    expect_land_carried_along(pole, [copy island, around([0, 0, 0], 120)])
+  }
+}
+
+test "a coast of several stretches is carried along as one" (pole: Corner) {
+  wavy = List.filled_by(2501, step => Point {
+    latitude: 20_000 + (step % 500 - 250).abs() * 200,
+    longitude: step * 144,
+  })
+
+  expect_land_carried_along(pole.point(), [wavy])
 }
