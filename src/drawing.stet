@@ -3,6 +3,7 @@
 import markup
 import math { pi }
 import ./bands { Band }
+import ./borders
 import ./gores { Count, edge, full_turn }
 import ./lengths { Length, mm }
 import ./points { Point, quarter_turn }
@@ -30,6 +31,15 @@ const label_lines = [
 
 // XML readers refuse an attribute of many megabytes, so a detailed coast takes several paths.
 const pieces_per_path = 1000
+
+const land_color = "#e4dca8"
+const sea_color = "#e6f3fb"
+
+// Labels and parallels are darker on a shaded strip, to show up on its colors.
+table Ink | label: Str | parallel: Str {
+  pale    | "#7b8f9c"  | "#b5cbd9"
+  dark    | "#17405c"  | "#7b8f9c"
+}
 
 // A gore, or one part of a tall one. It's drawn in millimeters from the middle of its north end,
 // with x east and y south.
@@ -97,15 +107,43 @@ fn Strip.outline_path(self) -> Text {
   "{@move_to(northwest)}{@line(northwest, southwest)}{south_end}{@line(southeast, northeast)}Z"
 }
 
+// The border is drawn in the very steps that the coast is, so the colors meet under it.
+fn Strip.land_path(self, border: [Piece]) -> Text {
+  var path = ""
+  for ring in borders.rings_of(border) {
+    path.add(@move_to(ring[0]))
+    for at in 1..ring.size { path.add(@line(ring[at - 1], ring[at])) }
+    path.add("Z")
+  }
+
+  path
+}
+
+// The sea covers the whole strip, and the land lies on it.
+fn Strip.shading(self, border: [Piece]) -> List<Html> {
+  var fills = List<Html>()
+  fills.push("""
+    <path class="sea" d="{@outline_path()}" fill="{sea_color}"/>
+
+    """)
+  if border.is_empty() { return fills }
+
+  fills.push("""
+    <path class="land" d="{@land_path(border)}" fill="{land_color}" fill-rule="evenodd"/>
+
+    """)
+  fills
+}
+
 // The parallels are for lining up neighbors, and the equator stands out.
-fn Strip.parallels(self) -> List<Html> {
+fn Strip.parallels(self, ink: Ink) -> List<Html> {
   var lines = List<Html>()
   for latitude in -quarter_turn..quarter_turn by parallel_spacing {
     if not (@band.south < latitude < @band.north) { continue }
 
     west = @coordinates(F64(latitude), F64(@west()))
     east = @coordinates(F64(latitude), F64(@east()))
-    color = if latitude == 0 { "#c4705c" } else { "#b5cbd9" }
+    color = if latitude == 0 { "#c4705c" } else { ink.parallel }
     lines.push("""
       <path class="parallel" d="M{west}L{east}" stroke="{color}" stroke-width="0.12"/>
 
@@ -179,7 +217,7 @@ fn Strip.label_spots(self, text: Str) -> List<LabelSpot> {
 
 // The label stays with the strip once it's cut out, and shows which end is north. Its size comes
 // before keeping clear of coast.
-fn Strip.label(self, text: Str, pieces: [Piece]) -> Html {
+fn Strip.label(self, text: Str, pieces: [Piece], ink: Ink = :pale) -> Html {
   spots = @label_spots(text)
   spot = spots.first_where(each_spot => @is_clear(each_spot, pieces)) else spots[0]
   baseline = number(spot.y - spot.font_size / 2.0)
@@ -187,11 +225,12 @@ fn Strip.label(self, text: Str, pieces: [Piece]) -> Html {
   // On a sliver, rounding to a micrometer could take the label over the outline, or to nothing.
   font_size = number(spot.font_size, decimals: 6)
   """
-    <text class="label" y="{baseline}" font-size="{font_size}" fill="#7b8f9c">{text}</text>
+    <text class="label" y="{baseline}" font-size="{font_size}" fill="{ink.label}">{text}</text>
     """
 }
 
-pub fn Strip.draw(self, label: Str, pieces: [Piece]) -> Html {
+// The strip is shaded if it's given the border of its land.
+pub fn Strip.draw(self, label: Str, pieces: [Piece], border: List<Piece>? = none) -> Html {
   // Coast outside the outline would be cut off, or would run into a neighbor.
   proved require every piece in pieces {
     piece.gore == @gore
@@ -200,6 +239,8 @@ pub fn Strip.draw(self, label: Str, pieces: [Piece]) -> Html {
       and @band.has(piece.end)
   }
 
+  ink: Ink = if border is none { :pale } else { :dark }
+  fills: List<Html> = if border is some(pieces_around) { @shading(pieces_around) } else { [] }
   coasts: List<Html> = pieces.chunks(pieces_per_path).map(chunk => """
     <path class="coast" d="{@coast_path(chunk)}" stroke="#17405c" stroke-width="0.3"/>
 
@@ -207,7 +248,7 @@ pub fn Strip.draw(self, label: Str, pieces: [Piece]) -> Html {
 
   """
     <g fill="none" stroke-linecap="round" stroke-linejoin="round">
-    {@parallels()}{@label(label, pieces)}
+    {fills}{@parallels(ink)}{@label(label, pieces, ink)}
     {coasts}<path class="outline" d="{@outline_path()}" stroke="black" stroke-width="0.15"/>
     </g>
     """

@@ -41,6 +41,7 @@ data Options {
   diameter: Diameter,  // of the ball, in mm unless it ends in cm or in
   gores: gores.Count = 12,  // how many strips go around the ball
   pole: Pole?,  // the place on the map to put at the top of the globe
+  shade: Bool,  // color the land and the sea
   paper: Paper = :a4,  // the size of a page
   out: cli.File?,  // save each page as a file in this folder, instead of printing one long SVG
 }
@@ -50,6 +51,7 @@ Options is cli.Cli {
   diameter as "-d --diameter LENGTH",
   gores as "-n --gores N",
   pole as "--pole LAT,LON",
+  shade as "--shade",
   paper as "--paper",
   out as "-o --out FOLDER"
 }
@@ -107,7 +109,7 @@ fn write_pages(booklet: Booklet, out: Path?) {
 fn run(options: Options) {
   plan = plan_layout(options)
   coastlines = read_coastlines(options.file?.path())
-  booklet = Booklet(plan, options.pole?.place, coastlines)
+  booklet = Booklet(plan, options.pole?.place, coastlines, options.shade)
   write_pages(booklet, options.out?.path()) catch e {
     fail Failure { exit_code: lost_output, message: "the output is incomplete: {e}" }
   }

@@ -1,5 +1,6 @@
 // These tests run the real main on a simulated machine.
 import server/scenarios { CommandResult, read_file, run_command, start_command, write_file }
+import ./measure { Ball, Mark, color_at, height_of, land_color, outline_of, sea_color, tipped }
 
 const coast =
   "# A bay across longitude 30, and an islet\n0 20\n20, 40\n40 20  # a cape\n\n-5.25 -365\n"
@@ -301,5 +302,115 @@ test "a reader that goes away ends the tool with 141" with scenarios {
     process = start_command("coast -d 100")
     process.close_output()
     expect process.wait_for_exit(1m) == 141
+  })
+}
+
+const islands = """
+  # An islet, an island, and the lake between them.
+  -5 -5\n-5 5\n5 5\n5 -5\n-5 -5
+
+  -40 -50\n-40 50\n40 50\n40 -50\n-40 -50
+
+  -20 -20\n20 -20\n20 20\n-20 20\n-20 -20
+
+  """
+
+// Looks just to the northeast, since a place in whole degrees may be on a strip's outline.
+fn color_near(ball: Ball, pole: Point?, latitude: Int, longitude: Int) -> Text {
+  ball.color_of(tipped(pole, Mark {
+    latitude: F64(latitude) + 0.1,
+    longitude: F64(longitude) + 0.1,
+  }))
+}
+
+fn expect_islands(ball: Ball, pole: Point?) {
+  expect color_near(ball, pole, 30, 10) == land_color
+    and color_near(ball, pole, 2, -2) == land_color
+  expect color_near(ball, pole, 10, 10) == sea_color and color_near(ball, pole, 0, 90) == sea_color
+}
+
+fn is_all_sea(strip: Str) -> Bool {
+  strip.contains("fill=\"{sea_color}\"") and not strip.contains(land_color)
+}
+
+fn is_all_land(strip: Str) -> Bool {
+  middle = height_of(strip) / 2.0
+
+  // These spots are just inside the outline, all the way around, and then further in.
+  outline_of(strip).all(
+    ((x, y)) => [0.99, 0.5].all(
+      scale => color_at(strip, x * scale, middle + (y - middle) * scale) == land_color
+    )
+  )
+}
+
+test "--shade colors an island, its lake and the lake's islet" with scenarios {
+  with_tool(() => {
+    strips = saved_gores("-d 100 --shade", islands, page_count: 2)
+    expect_islands(Ball { strips, count: 12, diameter: 100 }, none)
+  })
+}
+
+test "the colors go along with a pole that's moved onto land" with scenarios {
+  with_tool(() => {
+    strips = saved_gores("-d 100 -n 7 --pole 30,10 --shade", islands, page_count: 2)
+    pole = Point { latitude: 30_000, longitude: 10_000 }
+    expect_islands(Ball { strips, count: 7, diameter: 100 }, pole)
+    for strip in strips {
+      expect color_at(strip, 0.0, 0.5) == land_color
+      expect color_at(strip, 0.0, height_of(strip) - 0.5) == sea_color
+    }
+  })
+}
+
+test "the colors go along with a pole that's moved onto a corner of the coast" with scenarios {
+  with_tool(() => {
+    strips = saved_gores("-d 200 -n 24 --pole 40,50 --shade", islands, page_count: 8)
+    pole = Point { latitude: 40_000, longitude: 50_000 }
+    expect_islands(Ball { strips, count: 24, diameter: 200 }, pole)
+  })
+}
+
+test "a ring around each pole colors even the parts that have no coast" with scenarios {
+  with_tool(() => {
+    rings = "40 0\n40 120\n40 240\n40 360\n\n-70 0\n-70 120\n-70 240\n-70 0\n"
+    strips = saved_gores("-d 600 -n 24 --shade", rings, page_count: 48)
+    expect strips.size == 24 * 4
+    for parts in strips.chunks(4) { expect is_all_land(parts[0]) and is_all_sea(parts[2]) }
+    expect color_near(Ball { strips, count: 24, diameter: 600 }, none, -80, 10) == land_color
+  })
+}
+
+test "a coast may close by way of the pole, or cross itself on the date line" with scenarios {
+  with_tool(() => {
+    cap = "-70 -180\n-70 -60\n-70 60\n-70 180\n-90 180\n-90 -180\n-70 -180\n"
+    bow_tie = "10 170\n30 -170\n10 -170\n30 170\n10 170\n"
+    strips = saved_gores("-d 100 --shade", "{cap}\n{bow_tie}\n19.6 -155.5\n", page_count: 2)
+    ball = Ball { strips, count: 12, diameter: 100 }
+    for (latitude, longitude) in [(-80, 10), (20, 172), (20, -172)] {
+      expect color_near(ball, none, latitude, longitude) == land_color
+    }
+
+    expect color_near(ball, none, 28, 180) == sea_color
+      and color_near(ball, none, -60, 10) == sea_color
+  })
+}
+
+test "the equator encloses the south pole" with scenarios {
+  with_tool(() => {
+    strips = saved_gores("-d 200 -n 24 --shade", "0 0\n0 -120\n0 -240\n0 -360\n", page_count: 8)
+    expect strips.size == 24 * 2
+    for parts in strips.chunks(2) { expect is_all_sea(parts[0]) and is_all_land(parts[1]) }
+  })
+}
+
+test "a blank globe is all sea, and still says that it's blank" with scenarios {
+  with_tool(() => {
+    result = run_command("-d 100 --pole 10,20 --shade -o pages", input: "")
+    expect result == CommandResult { stderr: blank_notice }
+    for number in 1..=2 {
+      strips = gores_in(read_file("pages/page-{number}-of-2.svg") else "")
+      expect strips.size == 6 and strips.all(strip => is_all_sea(strip))
+    }
   })
 }

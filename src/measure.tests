@@ -85,3 +85,52 @@ pub fn outline_of(strip: Str) -> List<(F64, F64)> {
 pub fn height_of(strip: Str) -> F64 {
   outline_of(strip).map(corner => corner.1).max_by(y => y) else 0.0
 }
+
+// Returns each x at which a closed path passes a height, with 1 if it's going down and -1 if up.
+fn passes(path: Str, y: F64) -> List<(F64, Int)> {
+  var found = List<(F64, Int)>()
+  for stroke in path.split('M') {
+    ring = corners(stroke)
+    for at, (x1, y1) in ring {
+      (x2, y2) = ring[(at + 1) % ring.size]
+      if (y1 <= y) == (y2 <= y) { continue }
+      found.push((x1 + (x2 - x1) * (y - y1) / (y2 - y1), if y2 > y1 { 1 } else { -1 }))
+    }
+  }
+
+  found
+}
+
+// Returns the color that's filled in at a spot on a strip, as a browser would work it out.
+pub fn color_at(strip: Str, x: F64, y: F64) -> Text {
+  var color = "white"
+  for line in strip.lines() {
+    if not (line.starts_with("<path") and line.contains(` fill="#`)) { continue }
+
+    winding = passes(between(line, ` d="`, `"`), y).filter(pass => pass.0 > x).sum(pass => pass.1)
+    is_filled = if line.contains(`fill-rule="evenodd"`) { winding % 2 != 0 } else { winding != 0 }
+    if is_filled { color = between(line, ` fill="`, `"`) }
+  }
+
+  color
+}
+
+pub const land_color = "#e4dca8"
+pub const sea_color = "#e6f3fb"
+
+// The strips of a whole globe, in the printed order. The diameter is in millimeters.
+pub data Ball { strips: List<Text>, count: Int, diameter: Int }
+
+// Returns the color of a place once the strips are glued on.
+pub fn Ball.color_of(self, place: Mark) -> Text {
+  parts = @strips.size / @count
+  (width, height) = (360.0 / F64(@count), 180.0 / F64(parts))
+  (east, down) = ((place.longitude + 720.0) % 360.0, 90.0 - place.latitude)
+  gore = (east / width).floor().to_int_clamped(0, @count - 1)
+  part = (down / height).floor().to_int_clamped(0, parts - 1)
+
+  mm_per_degree = pi * F64(@diameter) / 360.0
+  x = (east - (F64(gore) + 0.5) * width) * place.latitude.to_radians().cos()
+  y = down - F64(part) * height
+  color_at(@strips[gore * parts + part], x * mm_per_degree, y * mm_per_degree)
+}

@@ -3,8 +3,10 @@ part proofs/pages
 
 import markup
 import ./bands
+import ./borders { border_of }
 import ./drawing { Strip }
 import ./gores { Meridian, edge, full_turn }
+import ./land { Land }
 import ./layout { Cell, Layout, Paper, caption_height, margin }
 import ./lengths { in_millimeters, inch, mm }
 import ./points { Coastline, Point, half_turn, in_degrees, quarter_turn }
@@ -15,8 +17,13 @@ import ./split { Piece, is_inside_its_gore }
 const ruler_length = 50 * mm
 const pixels_per_inch = 96
 
-// A globe that's ready to print. The pages depend on nothing else.
-pub type Booklet { pub readonly layout: Layout, moved_pole: Point?, shares: List<List<Piece>> }
+// A globe that's ready to print. The pages depend on nothing else. It has land if it's shaded.
+pub type Booklet {
+  pub readonly layout: Layout,
+  moved_pole: Point?,
+  shares: List<List<Piece>>,
+  land: Land?,
+}
   claim @shares.size == @layout.count
   claim every gore, share in @shares {
     every piece in share {
@@ -63,7 +70,12 @@ spec fn Booklet.keeps_seams(self, coastlines: [Coastline]) -> Bool {
 }
 
 // `coastlines` are as they lie on the globe, after any move of the pole.
-fn Booklet.of(layout: Layout, moved_pole: Point?, coastlines: [Coastline]) -> Booklet {
+fn Booklet.of(
+  layout: Layout,
+  moved_pole: Point?,
+  coastlines: [Coastline],
+  take land: Land?,
+) -> Booklet {
   claim result.layout == layout and result.moved_pole == moved_pole
   claim every coastline in coastlines {
     every point in coastline { result.prints(point) }
@@ -71,7 +83,7 @@ fn Booklet.of(layout: Layout, moved_pole: Point?, coastlines: [Coastline]) -> Bo
 
   claim result.keeps_seams(coastlines) and result.shares == share_out(layout.count, coastlines)
 
-  booklet = Booklet { layout, moved_pole, shares: share_out(layout.count, coastlines) }
+  booklet = Booklet { layout, moved_pole, shares: share_out(layout.count, coastlines), land }
   prove every coastline in coastlines {
     every point in coastline { booklet.prints(point) }
   } by {
@@ -81,7 +93,12 @@ fn Booklet.of(layout: Layout, moved_pole: Point?, coastlines: [Coastline]) -> Bo
   booklet
 }
 
-pub fn Booklet.new(layout: Layout, pole: Point?, coastlines: [Coastline]) -> Booklet {
+pub fn Booklet.new(
+  layout: Layout,
+  pole: Point?,
+  coastlines: [Coastline],
+  is_shaded: Bool = false,
+) -> Booklet {
   claim result.layout == layout
 
   // No point is lost on the way to the pages, whether or not the pole is moved.
@@ -106,16 +123,23 @@ pub fn Booklet.new(layout: Layout, pole: Point?, coastlines: [Coastline]) -> Boo
 
   // Even a rotation by nothing would add points to long segments, so the usual pole skips it.
   if pole is some(place) and place.latitude != quarter_turn {
-    return Booklet.of(layout, place, poles.move_pole(place, coastlines))
+    land = if is_shaded { Land(layout.count, place, coastlines) } else { none }
+    return Booklet.of(layout, place, poles.move_pole(place, coastlines), land)
   }
 
-  Booklet.of(layout, none, coastlines)
+  land = if is_shaded { Land(layout.count, none, coastlines) } else { none }
+  Booklet.of(layout, none, coastlines, land)
 }
 
-pub proof fn the_usual_pole_changes_nothing(layout: Layout, pole: Point, coastlines: [Coastline]) {
+pub proof fn the_usual_pole_changes_nothing(
+  layout: Layout,
+  pole: Point,
+  coastlines: [Coastline],
+  is_shaded: Bool,
+) {
   require pole.latitude == 90_000
-  claim if Booklet(layout, none, coastlines) returns usual {
-    if Booklet(layout, pole, coastlines) returns chosen { chosen == usual }
+  claim if Booklet(layout, none, coastlines, is_shaded) returns usual {
+    if Booklet(layout, pole, coastlines, is_shaded) returns chosen { chosen == usual }
   }
 }
 
@@ -143,6 +167,7 @@ fn Booklet.label(self, cell: Cell) -> Text {
 fn Booklet.draw_cell(self, cell: Cell) -> Html {
   band = bands.band_of(@layout.parts, cell.part)
   strip = Strip { count: @layout.count, diameter: @layout.diameter, gore: cell.gore, band }
+  border = @land.map(land => border_of(land, cell.gore, band))
   part = if @layout.parts == 1 { "" } else { ", part {cell.part + 1}" }
   west = meridian_name(edge(@layout.count, cell.gore))
   east = meridian_name(edge(@layout.count, cell.gore + 1))
@@ -150,7 +175,7 @@ fn Booklet.draw_cell(self, cell: Cell) -> Html {
   caption_top = @layout.cell_height - caption_height
   """
     <g class="gore" transform="translate({x} {in_millimeters(cell.top)})" text-anchor="middle">
-    {strip.draw(@label(cell), @coast_in(cell))}
+    {strip.draw(@label(cell), @coast_in(cell), border)}
     <text y="{in_millimeters(caption_top + 4500)}" font-size="2.8">Gore {cell.gore + 1}{part}</text>
     <text y="{in_millimeters(caption_top + 7800)}" font-size="2.1">{west}–{east}</text>
     </g>
