@@ -1,10 +1,11 @@
 // These tests read the finished SVG back, as someone with a ruler would, and turn what's drawn into
 // places on the ball. They share no geometry with the program.
 import math { pi }
+import ./atlas { Corner, Sketch, coastlines_of, is_land, is_on_coast, scattered_places }
 import ./layout { Paper }
 import ./measure {
-  Mark, between, corners, distance, height_of, is_along, mark_of, outline_of, places_along,
-  position_of, strips_in, tipped, to_number,
+  Ball, Mark, color_at, land_color, sea_color, between, corners, distance, height_of, is_along,
+  mark_of, outline_of, places_along, position_of, strips_in, tipped, to_number,
 }
 import ./points { Latitude }
 
@@ -618,5 +619,93 @@ test "the outlines and the parallels are as wide as their share of the ball" (
     // They're every 15 degrees from the north pole, but for where the gore is cut.
     every_15 = List.filled_by(11, at => 1500 * (at + 1))
     expect parallels.sorted() == every_15.filter(down => down * layout.parts % 18_000 != 0)
+  }
+}
+
+// A shaded globe of any shape that's quick to draw. Its gores are in one to four parts.
+type FewGores = Int where 1 <= it <= 13
+type MmPerGore = Int where 20 <= it <= 50
+data Globe { paper: Paper, count: FewGores, size: MmPerGore, pole: Corner?, sketch: Sketch }
+
+fn Globe.diameter(self) -> Int { @count * @size }
+fn Globe.top(self) -> Point? { @pole.map(corner => corner.point()) }
+
+fn Globe.svg(self, is_shaded: Bool) -> Text {
+  layout = Layout(@paper, @count, @diameter() * mm)
+  printed(Booklet(layout, @top(), coastlines_of(@sketch), is_shaded))
+}
+
+test "the map alone decides the color of a place on the ball" (globe: Globe) {
+  strips = strips_in(globe.svg(true)).map(strip => copy strip)
+  ball = Ball { strips, count: globe.count, diameter: globe.diameter() }
+  coastlines = coastlines_of(globe.sketch)
+  for place in scattered_places(60) {
+    expected = if is_land(coastlines, place) { land_color } else { sea_color }
+    expect ball.color_of(tipped(globe.top(), place)) == expected or is_on_coast(coastlines, place)
+  }
+}
+
+fn is_fill(line: Str) -> Bool {
+  line.contains(`class="sea"`) or line.contains(`class="land"`)
+}
+
+test "shading goes under the same drawing, and only darkens its labels and parallels" (
+  globe: Globe,
+) {
+  (plain, shaded) = (globe.svg(false), globe.svg(true))
+  expect not plain.contains(land_color) and not plain.contains(sea_color)
+
+  darkened = plain.replace(`fill="#7b8f9c"`, `fill="#17405c"`).replace("#b5cbd9", "#7b8f9c")
+  expect shaded.lines().filter(line => not is_fill(line)) == darkened.lines()
+
+  // A strip's first two lines open its groups.
+  for strip in strips_in(shaded) {
+    lines = strip.lines()
+    expect lines[2].contains(`class="sea"`)
+    expect lines[2..2 + lines.count(line => is_fill(line))].all(line => is_fill(line))
+  }
+}
+
+// Whether a spot is within `reach` millimeters of any of some strokes.
+fn is_near(strokes: [List<(F64, F64)>], x: F64, y: F64, reach: F64) -> Bool {
+  for stroke in strokes {
+    for at in 1..stroke.size {
+      ((x1, y1), (x2, y2)) = (stroke[at - 1], stroke[at])
+      if y < min(y1, y2) - reach or y > max(y1, y2) + reach { continue }
+
+      (across, down) = (x2 - x1, y2 - y1)
+      along = ((x - x1) * across + (y - y1) * down) / max(across * across + down * down, 1e-18)
+      fraction = along.clamp(0.0, 1.0)
+      if (x1 + across * fraction - x).hypot(y1 + down * fraction - y) <= reach { return true }
+    }
+  }
+
+  false
+}
+
+fn land_rings_in(strip: Str) -> List<List<(F64, F64)>> {
+  var rings = List<List<(F64, F64)>>()
+  for line in strip.lines().filter(each_line => each_line.contains(`class="land"`)) {
+    for ring in between(line, ` d="M`, `"`).split('M') { rings.push(corners(ring)) }
+  }
+
+  rings
+}
+
+test "the sea fills the outline, and the land ends only under the coast or the outline" (
+  globe: Globe,
+) {
+  for strip in strips_in(globe.svg(true)) {
+    expect between(strip, `class="sea" d="`, `"`) == between(strip, `class="outline" d="`, `"`)
+
+    // The outline's steps sag by up to 4 micrometers, and both are rounded to one.
+    outline = outline_of(strip)
+    drawn = strokes_in(strip) + [outline + [outline[0]]]
+    for ring in land_rings_in(strip) {
+      for at, (x1, y1) in ring {
+        (x2, y2) = ring[(at + 1) % ring.size]
+        expect is_near(drawn, (x1 + x2) / 2.0, (y1 + y2) / 2.0, 0.006)
+      }
+    }
   }
 }
