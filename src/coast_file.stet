@@ -46,8 +46,16 @@ pub fn parse_point(text: Str) -> Point {
   Point { latitude, longitude }
 }
 
+// The coastlines of a text, and the line number of each one's first point.
+pub data CoastFile { coastlines: List<Coastline>, first_lines: List<Int> }
+
 // Collects coastlines a line at a time.
-pub type Parser { finished: List<Coastline> = [], current: Coastline = [], line_count: Int = 0 }
+pub type Parser {
+  finished: List<Coastline> = [],
+  current: Coastline = [],
+  first_lines: List<Int> = [],
+  line_count: Int = 0,
+}
 
 pub fn Parser.new() -> Parser { Parser {} }
 
@@ -75,6 +83,7 @@ fn Parser.add_line(edit self, line: [u8]) {
     fail BadLine { number: @line_count, problem }
   }
 
+  if @current.is_empty() { @first_lines.push(@line_count) }
   @current.push(point)
 }
 
@@ -82,7 +91,7 @@ fn Parser.end_coastline(edit self) {
   if not @current.is_empty() { @finished.push(replace(edit @current, [])) }
 }
 
-pub fn Parser.finish(take self) -> List<Coastline> {
+pub fn Parser.finish(take self) -> CoastFile {
   @end_coastline()
-  take @finished
+  CoastFile { coastlines: take @finished, first_lines: take @first_lines }
 }

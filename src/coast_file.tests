@@ -1,6 +1,8 @@
 import ./points { Degrees }
 
-fn parse(text: [u8]) -> List<Coastline> {
+fn parse(text: [u8]) -> List<Coastline> { parse_file(text).coastlines }
+
+fn parse_file(text: [u8]) -> CoastFile {
   var parser = Parser.new()
   for line in text.split('\n') { parser.add_lines(line) }
   parser.finish()
@@ -35,6 +37,14 @@ test "a blank line ends a coastline, and a comment doesn't" {
   text = "# Two shores\n\n1 2\n# a cape\n3 4  # a bay\n \n\n5 6"
   expect parse(text) == [[at(1000, 2000), at(3000, 4000)], [at(5000, 6000)]]
   expect parse("").is_empty()
+}
+
+test "a coastline starts on the line of its first point" {
+  text = "# Two shores\n\n1 2\n# a cape\n3 4\n\n\n# An islet\n5 6\n".replace(
+    "\n",
+    each(LineEnding.all).text,
+  )
+  expect parse_file(text).first_lines == [3, 9]
 }
 
 test "a comment needn't be UTF-8" {

@@ -22,7 +22,7 @@ const earth: [u8] = embed "../samples/earth.txt"
 test "every coastline of the sample Earth is closed" {
   var parser = coast_file.Parser.new()
   for line in earth.split('\n') { parser.add_lines(line) }
-  coastlines = parser.finish()
+  coastlines = parser.finish().coastlines
   expect coastlines.size > 30 and coastlines.all(coastline => is_closed(coastline))
 }
 

@@ -2,12 +2,13 @@
 import cli
 import io
 import system
-import ./coast_file { BadLine }
+import ./coast_file { BadLine, CoastFile }
 import ./gores
+import ./land
 import ./layout { Layout, Paper }
 import ./lengths { Length, in_millimeters }
 import ./pages { Booklet }
-import ./points { Coastline, Point, in_degrees }
+import ./points { Point, in_degrees }
 
 data Diameter { length: Length }
 
@@ -70,7 +71,7 @@ fn plan_layout(options: Options) -> Layout {
   }
 }
 
-fn read_coastlines(path: Path?) -> List<Coastline> {
+fn read_coastlines(path: Path?) -> CoastFile {
   var parser = coast_file.Parser.new()
   io.reader_or_stdin(path).each_line(text => parser.add_lines(text)) catch e {
     fail match e {
@@ -106,18 +107,28 @@ fn write_pages(booklet: Booklet, out: Path?) {
   }
 }
 
+// An open coastline may be a river, or an island that was meant to be closed.
+fn report_open_coastlines(file: CoastFile) {
+  first = file.coastlines.find_where(coastline => not land.is_closed(coastline)) else return
+  count = file.coastlines.count(coastline => not land.is_closed(coastline))
+  line = file.first_lines[first]
+  io.print_error("gores: open coastlines aren't shaded: {count}, the first on line {line}")
+}
+
 fn run(options: Options) {
   plan = plan_layout(options)
-  coastlines = read_coastlines(options.file?.path())
-  booklet = Booklet(plan, options.pole?.place, coastlines, options.shade)
+  file = read_coastlines(options.file?.path())
+  booklet = Booklet(plan, options.pole?.place, file.coastlines, options.shade)
   write_pages(booklet, options.out?.path()) catch e {
     fail Failure { exit_code: lost_output, message: "the output is incomplete: {e}" }
   }
 
   // A blank globe is good for drawing on, but it may mean that a command before the pipe failed.
-  if coastlines.is_empty() {
+  if file.coastlines.is_empty() {
     io.print_error("gores: no coastlines were given, so the globe is blank")
   }
+
+  if options.shade { report_open_coastlines(file) }
 }
 
 fn main() -> u8 {

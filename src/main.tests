@@ -414,3 +414,51 @@ test "a blank globe is all sea, and still says that it's blank" with scenarios {
     }
   })
 }
+
+const rivers = "19.6 -155.5\n\n# A river.\n0 10\n20 40\n\n-10 100\n-10 130\n-40 130\n-10 100.001\n"
+
+test "open coastlines are drawn, change no color, and are counted in one line" with scenarios {
+  with_tool(() => {
+    stderr = "gores: open coastlines aren't shaded: 2, the first on line 4\n"
+    expect run_command("-d 100 --shade -o pages", input: rivers) == CommandResult { stderr }
+    for number in 1..=2 {
+      strips = gores_in(read_file("pages/page-{number}-of-2.svg") else "")
+      expect strips.size == 6 and strips.all(strip => is_all_sea(strip))
+    }
+
+    (plain, shaded) =
+      (run_command("-d 100", input: rivers), run_command("-d 100 --shade", input: rivers))
+    expect plain.stderr == "" and shaded.stderr == stderr
+    expect shaded.stdout.count(`class="coast"`) == 5
+  })
+}
+
+test "a run with open coastlines that fails gives only its own error" with scenarios {
+  with_tool(() => {
+    expect run_command("-d 100 --shade", input: "{rivers}91 0\n")
+      == refused(1, "line 11: the latitude has to be a number of degrees from -90 to 90")
+
+    unsaved = run_command("-d 100 --shade --out earth", input: rivers)
+    expect unsaved.exit_code == 3 and unsaved.stderr.count("\n") == 1
+    expect unsaved.stderr.starts_with("gores: the output is incomplete: ")
+  })
+}
+
+test "the sample Earth is shaded without a word" with scenarios {
+  with_tool(() => {
+    ball = Ball {
+      strips: saved_gores("earth -d 100 --shade", "", page_count: 2),
+      count: 12,
+      diameter: 100,
+    }
+
+    // Siberia, the Sahara, Brazil and Antarctica, and then the Caspian, the Arctic and the Pacific.
+    for (latitude, longitude) in [(60, 100), (20, 10), (-10, -50), (-85, 0)] {
+      expect color_near(ball, none, latitude, longitude) == land_color
+    }
+
+    for (latitude, longitude) in [(42, 51), (88, 0), (0, -140)] {
+      expect color_near(ball, none, latitude, longitude) == sea_color
+    }
+  })
+}

@@ -4,8 +4,8 @@ import math { pi }
 import ./atlas { Corner, Sketch, coastlines_of, is_land, is_on_coast, scattered_places }
 import ./layout { Paper }
 import ./measure {
-  Ball, Mark, color_at, land_color, sea_color, between, corners, distance, height_of, is_along,
-  mark_of, outline_of, places_along, position_of, strips_in, tipped, to_number,
+  Ball, Mark, land_color, sea_color, between, corners, distance, height_of, is_along, mark_of,
+  outline_of, places_along, position_of, strips_in, tipped, to_number,
 }
 import ./points { Latitude }
 
