@@ -5,6 +5,7 @@ import math { pi }
 import ./bands { Band }
 import ./borders
 import ./gores { Count, edge, full_turn }
+import ./grid { Grid, Span }
 import ./lengths { Length, mm }
 import ./points { Point, quarter_turn }
 import ./split { Piece, is_inside_its_gore }
@@ -31,6 +32,14 @@ const label_lines = [
 
 // XML readers refuse an attribute of many megabytes, so a detailed coast takes several paths.
 const pieces_per_path = 1000
+
+// A border can't be split into paths as a coast is, and a browser is slow to fill a tangled one. So
+// the land inside a longer border than this is drawn from a grid, a few rows to a path.
+const max_border_steps = 20_000
+const rows_per_path = 50
+
+// A browser leaves a pale seam between two paths, unless they overlap by one of its pixels.
+const overlapping_rows = 5
 
 const land_color = "#e4dca8"
 const sea_color = "#e6f3fb"
@@ -72,19 +81,28 @@ fn Strip.move_to(self, point: Point) -> Text {
   "M{@coordinates(F64(point.latitude), F64(point.longitude))}"
 }
 
-// Continues a path that's at `start`. A line with no length still takes a step, which makes a dot.
-fn Strip.line(self, start: Point, end: Point) -> Text {
+// A line with no length still takes a step, which makes a dot.
+fn step_count(start: Point, end: Point) -> Int {
+  length = max((end.latitude - start.latitude).abs(), (end.longitude - start.longitude).abs())
+  max(length.ceil_div(max_step), 1)
+}
+
+// Passes `visit` the latitude and longitude at the end of each step along a line.
+fn each_step(start: Point, end: Point, visit: fn(F64, F64)) {
   rise = end.latitude - start.latitude
   run = end.longitude - start.longitude
-  steps = max(max(rise.abs(), run.abs()).ceil_div(max_step), 1)
-
-  var path = ""
+  steps = step_count(start, end)
   for step in 1..=steps {
     latitude = F64(start.latitude) + F64(rise * step) / F64(steps)
     longitude = F64(start.longitude) + F64(run * step) / F64(steps)
-    path.add("L{@coordinates(latitude, longitude)}")
+    visit(latitude, longitude)
   }
+}
 
+// Continues a path that's at `start`.
+fn Strip.line(self, start: Point, end: Point) -> Text {
+  var path = ""
+  each_step(start, end, (latitude, longitude) => path.add("L{@coordinates(latitude, longitude)}"))
   path
 }
 
@@ -119,20 +137,67 @@ fn Strip.land_path(self, border: [Piece]) -> Text {
   path
 }
 
+fn Strip.half_width_at(self, y: F64) -> F64 { @project(@latitude_at(y), F64(@east())).0 }
+
+fn Strip.grid_inside(self, border: [Piece]) -> Grid {
+  widest = F64(0.clamp(@band.south, @band.north))
+  var grid = Grid(@project(widest, F64(@east())).0, @height())
+  for piece in border {
+    var here = @project(F64(piece.start.latitude), F64(piece.start.longitude))
+    each_step(piece.start, piece.end, (latitude, longitude) => {
+      next = @project(latitude, longitude)
+      grid.add_line(here, next)
+      here = next
+    })
+  }
+
+  grid
+}
+
+// A cell may reach past the outline, so its corners are pulled back to it.
+fn Strip.span_path(self, span: Span) -> Text {
+  (top, bottom) = (span.top, min(span.bottom, @height()))
+  corners = [(span.left, top), (span.right, top), (span.right, bottom), (span.left, bottom)]
+  pulled_back = corners.map(((x, y)) => {
+    reach = @half_width_at(y).abs()
+    "{number(x.clamp(-reach, reach))},{number(y)}"
+  })
+
+  "M{pulled_back.join("L")}Z"
+}
+
+fn Strip.land_from_grid(self, border: [Piece]) -> List<Html> {
+  rows = @grid_inside(border).spans()
+  var fills = List<Html>()
+  for first in 0..rows.size by rows_per_path {
+    var path = ""
+    for spans in rows[first..].first_items(rows_per_path + overlapping_rows) {
+      for span in spans { path.add(@span_path(span)) }
+    }
+
+    if not path.is_empty() { fills.push(land_fill(path)) }
+  }
+
+  fills
+}
+
+fn land_fill(path: Str) -> Html {
+  """
+    <path class="land" d="{path}" fill="{land_color}" fill-rule="evenodd"/>
+
+    """
+}
+
 // The sea covers the whole strip, and the land lies on it.
 fn Strip.shading(self, border: [Piece]) -> List<Html> {
-  var fills = List<Html>()
-  fills.push("""
+  sea: Html = """
     <path class="sea" d="{@outline_path()}" fill="{sea_color}"/>
 
-    """)
-  if border.is_empty() { return fills }
-
-  fills.push("""
-    <path class="land" d="{@land_path(border)}" fill="{land_color}" fill-rule="evenodd"/>
-
-    """)
-  fills
+    """
+  steps = border.sum(piece => step_count(piece.start, piece.end))
+  if steps == 0 { return [sea] }
+  if steps <= max_border_steps { return [sea, land_fill(@land_path(border))] }
+  [sea] + @land_from_grid(border)
 }
 
 // The parallels are for lining up neighbors, and the equator stands out.
@@ -161,7 +226,7 @@ data LabelSpot { y: F64, font_size: F64, half_width: F64 }
 fn Strip.room_at(self, y: F64) -> F64 {
   if not (0.0 < y < @height()) { return 0.0 }
 
-  (to_outline, _) = @project(@latitude_at(y), F64(@east()))
+  to_outline = @half_width_at(y)
   max(to_outline - 0.15, to_outline / 2.0)
 }
 

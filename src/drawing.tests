@@ -1,4 +1,8 @@
+import sim
+import ./atlas { Sketch, coastlines_of }
+import ./land { Land }
 import ./layout { arc_length }
+import ./measure { color_at, corners, is_near, land_rings_in }
 
 fn at(latitude: Int, longitude: Int) -> Point {
   Point { latitude: latitude * 1000, longitude: longitude * 1000 }
@@ -85,4 +89,47 @@ test "a gore is no larger than the room that the layout keeps for it" (
   (_, height) = strip.project(F64(-quarter_turn), F64(strip.east()))
   expect 2.0 * half_width * F64(mm) <= F64(arc_length(diameter, gores.width(count, strip.gore)))
   expect height * F64(mm) <= F64(arc_length(diameter, 180_000))
+}
+
+type FewGores = Int where 1 <= it <= 13
+type FewParts = Int where 1 <= it <= 3
+type SmallGlobe = Int where 1 <= it <= 8 * mm
+
+test "land that's drawn from a grid is in the outline, and differs from its border only under ink" (
+  count: FewGores,
+  parts: FewParts,
+  position: u8,
+  diameter: SmallGlobe,
+  is_inverted: Bool,
+  sketch: Sketch,
+) {
+  strip = Strip {
+    count,
+    diameter,
+    gore: Int(position) % count,
+    band: bands.band_of(parts, Int(position) % parts),
+  }
+
+  land = Land { ..Land(count, none, coastlines_of(sketch)), starts_on_land: is_inverted }
+  border = borders.border_of(land, strip.gore, strip.band)
+  if border.is_empty() { return }
+
+  exact = land_fill(strip.land_path(border)).text()
+  from_grid = strip.land_from_grid(border).map(fill => copy fill.text()).join("")
+
+  // The outline bulges outward, so a shape is inside it if its corners are.
+  outline = corners(strip.outline_path())
+  whole_strip = land_fill(strip.outline_path()).text()
+  for (x, y) in land_rings_in(from_grid).flat_map(ring => ring).filter(_ => Sim.below(20) == 0) {
+    expect is_near([outline + [outline[0]]], x, y, 0.002) or color_at(whole_strip, x, y) != "white"
+  }
+
+  // These spots are just clear of the thinner ink, which is the outline's.
+  rings = land_rings_in(exact)
+  edge_spots = rings.flat_map(ring => ring)
+  for attempt in 0..40 {
+    (x1, y1) = edge_spots[Sim.below(edge_spots.size)]
+    (x, y) = (x1 + 0.08 * F64(attempt).cos(), y1 + 0.08 * F64(attempt).sin())
+    expect is_near(rings, x, y, 0.075) or color_at(from_grid, x, y) == color_at(exact, x, y)
+  }
 }

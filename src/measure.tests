@@ -121,8 +121,8 @@ pub const sea_color = "#e6f3fb"
 // The strips of a whole globe, in the printed order. The diameter is in millimeters.
 pub data Ball { strips: List<Text>, count: Int, diameter: Int }
 
-// Returns the color of a place once the strips are glued on.
-pub fn Ball.color_of(self, place: Mark) -> Text {
+// Returns the strip that a place is on once they're glued on, and its x and y there.
+fn Ball.locate(self, place: Mark) -> (Int, F64, F64) {
   parts = @strips.size / @count
   (width, height) = (360.0 / F64(@count), 180.0 / F64(parts))
   (east, down) = ((place.longitude + 720.0) % 360.0, 90.0 - place.latitude)
@@ -132,5 +132,44 @@ pub fn Ball.color_of(self, place: Mark) -> Text {
   mm_per_degree = pi * F64(@diameter) / 360.0
   x = (east - (F64(gore) + 0.5) * width) * place.latitude.to_radians().cos()
   y = down - F64(part) * height
-  color_at(@strips[gore * parts + part], x * mm_per_degree, y * mm_per_degree)
+  (gore * parts + part, x * mm_per_degree, y * mm_per_degree)
+}
+
+pub fn Ball.color_of(self, place: Mark) -> Text {
+  (strip, x, y) = @locate(place)
+  color_at(@strips[strip], x, y)
+}
+
+// An outline is rounded and drawn in straight steps, so a place on a seam or a cut can fall up to
+// 0.01 mm outside it. That's well within its ink.
+pub fn Ball.is_just_outside(self, place: Mark) -> Bool {
+  (strip, x, y) = @locate(place)
+  outline = outline_of(@strips[strip])
+  @color_of(place) == "white" and is_near([outline + [outline[0]]], x, y, 0.01)
+}
+
+// Whether a spot is within `reach` millimeters of any of some strokes.
+pub fn is_near(strokes: [List<(F64, F64)>], x: F64, y: F64, reach: F64) -> Bool {
+  for stroke in strokes {
+    for at in 1..stroke.size {
+      ((x1, y1), (x2, y2)) = (stroke[at - 1], stroke[at])
+      if y < min(y1, y2) - reach or y > max(y1, y2) + reach { continue }
+
+      (across, down) = (x2 - x1, y2 - y1)
+      along = ((x - x1) * across + (y - y1) * down) / max(across * across + down * down, 1e-18)
+      fraction = along.clamp(0.0, 1.0)
+      if (x1 + across * fraction - x).hypot(y1 + down * fraction - y) <= reach { return true }
+    }
+  }
+
+  false
+}
+
+pub fn land_rings_in(strip: Str) -> List<List<(F64, F64)>> {
+  var rings = List<List<(F64, F64)>>()
+  for line in strip.lines().filter(each_line => each_line.contains(`class="land"`)) {
+    for ring in between(line, ` d="M`, `"`).split('M') { rings.push(corners(ring)) }
+  }
+
+  rings
 }

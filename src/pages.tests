@@ -4,8 +4,8 @@ import math { pi }
 import ./atlas { Corner, Sketch, coastlines_of, is_land, is_on_coast, scattered_places }
 import ./layout { Paper }
 import ./measure {
-  Ball, Mark, land_color, sea_color, between, corners, distance, height_of, is_along, mark_of,
-  outline_of, places_along, position_of, strips_in, tipped, to_number,
+  Ball, Mark, land_color, sea_color, between, corners, distance, height_of, is_along, is_near,
+  land_rings_in, mark_of, outline_of, places_along, position_of, strips_in, tipped, to_number,
 }
 import ./points { Latitude }
 
@@ -641,7 +641,10 @@ test "the map alone decides the color of a place on the ball" (globe: Globe) {
   coastlines = coastlines_of(globe.sketch)
   for place in scattered_places(60) {
     expected = if is_land(coastlines, place) { land_color } else { sea_color }
-    expect ball.color_of(tipped(globe.top(), place)) == expected or is_on_coast(coastlines, place)
+    moved = tipped(globe.top(), place)
+    expect ball.color_of(moved) == expected
+      or is_on_coast(coastlines, place)
+      or ball.is_just_outside(moved)
   }
 }
 
@@ -666,32 +669,6 @@ test "shading goes under the same drawing, and only darkens its labels and paral
   }
 }
 
-// Whether a spot is within `reach` millimeters of any of some strokes.
-fn is_near(strokes: [List<(F64, F64)>], x: F64, y: F64, reach: F64) -> Bool {
-  for stroke in strokes {
-    for at in 1..stroke.size {
-      ((x1, y1), (x2, y2)) = (stroke[at - 1], stroke[at])
-      if y < min(y1, y2) - reach or y > max(y1, y2) + reach { continue }
-
-      (across, down) = (x2 - x1, y2 - y1)
-      along = ((x - x1) * across + (y - y1) * down) / max(across * across + down * down, 1e-18)
-      fraction = along.clamp(0.0, 1.0)
-      if (x1 + across * fraction - x).hypot(y1 + down * fraction - y) <= reach { return true }
-    }
-  }
-
-  false
-}
-
-fn land_rings_in(strip: Str) -> List<List<(F64, F64)>> {
-  var rings = List<List<(F64, F64)>>()
-  for line in strip.lines().filter(each_line => each_line.contains(`class="land"`)) {
-    for ring in between(line, ` d="M`, `"`).split('M') { rings.push(corners(ring)) }
-  }
-
-  rings
-}
-
 test "the sea fills the outline, and the land ends only under the coast or the outline" (
   globe: Globe,
 ) {
@@ -707,5 +684,22 @@ test "the sea fills the outline, and the land ends only under the coast or the o
         expect is_near(drawn, (x1 + x2) / 2.0, (y1 + y2) / 2.0, 0.006)
       }
     }
+  }
+}
+
+test "a very detailed coast is shaded in short paths, with every place its own color" {
+  wavy = List.filled_by(30_001, step => Point {
+    latitude: -45_000 + 3 * step,
+    longitude: 10_000 + (step % 2000 - 1000).abs() * 5,
+  })
+
+  coastlines = [wavy + [Point { latitude: 0, longitude: 150_000 }, wavy[0]]]
+  strips = strips_in(printed(Booklet(Layout(:a4, 2, 40 * mm), none, coastlines, true)))
+    .map(strip => copy strip)
+  expect strips[0].lines().all(line => line.size < 20_000)
+
+  ball = Ball { strips, count: 2, diameter: 40 }
+  for place in scattered_places(60) {
+    expect ball.color_of(place) == if is_land(coastlines, place) { land_color } else { sea_color }
   }
 }
