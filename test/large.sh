@@ -18,6 +18,16 @@ awk 'BEGIN {
 "$PROGRAM" coast --diameter 400 --pole -20,135 --out tipped
 [ "$(cat tipped/*.svg | count 'class="outline"')" = 36 ]
 
+# Once it's closed, it's shaded under the very same coast, with no line too long for an XML reader.
+head -n 1 coast | cat coast - > ring
+for pole in 90,0 -20,135; do
+  "$PROGRAM" ring --diameter 100 --pole $pole | grep 'class="coast"' > plain
+  "$PROGRAM" ring --diameter 100 --pole $pole --shade > shaded.svg
+  grep 'class="coast"' shaded.svg | cmp - plain
+  [ "$(count 'class="land"' < shaded.svg)" -ge 12 ]
+  awk 'length > 1000000 { exit 1 }' shaded.svg
+done
+
 # The equator crosses every one of the gores.
 printf '0 0\n0 120\n0 240\n0 360\n' > equator
 [ "$("$PROGRAM" equator --diameter 10 --gores 3600 | count 'class="coast"')" = 3600 ]
