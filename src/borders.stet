@@ -9,6 +9,14 @@ import ./split { Piece }
 // A strip as it lies on the plain latitude and longitude grid.
 data Frame { gore: Int, west: Meridian, east: Meridian, band: Band }
 
+spec fn Frame.has(self, point: Point) -> Bool {
+  @band.has(point) and @west <= point.longitude <= @east
+}
+
+spec fn Frame.holds(self, pieces: [Piece]) -> Bool {
+  every piece in pieces { @has(piece.start) and @has(piece.end) }
+}
+
 // Counterclockwise, ending in the northwest.
 fn Frame.corners(self) -> [Point; 4] {
   [
@@ -50,8 +58,13 @@ fn Frame.is_passed_above(self, piece: Piece) -> Bool {
 // Walks around the outline from its northwest corner, and returns the stretches that are on land.
 // That changes wherever a shore ends on the outline.
 fn Frame.sides_on_land(self, starts_on_land: Bool, shores: [Piece]) -> List<Piece> {
+  proved require @west <= @east, @band.south <= @band.north, @holds(shores)
+  claim @holds(result)
+
   var stops = List<Point>()
   for shore in shores {
+    invariant every stop in stops { @has(stop) }
+
     for tip in [shore.start, shore.end] {
       if @position(tip) is not none { stops.push(tip) }
     }
@@ -63,6 +76,8 @@ fn Frame.sides_on_land(self, starts_on_land: Bool, shores: [Piece]) -> List<Piec
 
   var sides = List<Piece>(), is_on_land = starts_on_land, here = @corners()[3]
   for stop in stops {
+    invariant @has(here) and @holds(sides)
+
     if is_on_land and stop != here { sides.push(Piece { gore: @gore, start: here, end: stop }) }
     here = stop
     is_on_land = not is_on_land
@@ -73,7 +88,15 @@ fn Frame.sides_on_land(self, starts_on_land: Bool, shores: [Piece]) -> List<Piec
 
 // Returns pieces that join up into rings, with the strip's land inside an odd number of them.
 pub fn border_of(land: Land, gore: Int, band: Band) -> List<Piece> {
-  require 0 <= gore < land.count
+  require 0 <= gore < land.count, band.south < band.north
+
+  // No land reaches past a seam or a cut.
+  claim every piece in result {
+    every tip in [piece.start, piece.end] {
+      band.south <= tip.latitude <= band.north
+        and edge(land.count, gore) <= tip.longitude <= edge(land.count, gore + 1)
+    }
+  }
 
   frame = Frame { gore, west: edge(land.count, gore), east: edge(land.count, gore + 1), band }
   share = land.shores[gore]

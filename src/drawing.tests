@@ -110,7 +110,23 @@ test "land that's drawn from a grid is in the outline, and differs from its bord
     band: bands.band_of(parts, Int(position) % parts),
   }
 
-  land = Land { ..Land(count, none, coastlines_of(sketch)), starts_on_land: is_inverted }
+  var coastlines = coastlines_of(sketch)
+  if is_inverted {
+    // This runs around the edge of the whole map.
+    coastlines.push([
+      at(90, 0),
+      at(90, 120),
+      at(90, 240),
+      at(90, 360),
+      at(-90, 360),
+      at(-90, 240),
+      at(-90, 120),
+      at(-90, 0),
+      at(90, 0),
+    ])
+  }
+
+  land = Land(count, none, coastlines)
   border = borders.border_of(land, strip.gore, strip.band)
   if border.is_empty() { return }
 

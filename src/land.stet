@@ -3,7 +3,7 @@ import ./gores { Count, full_turn }
 import ./points { Coastline, Point, is_same_place, run_between }
 import ./poles
 import ./shares { share_out }
-import ./split { Piece }
+import ./split { Piece, is_inside_its_gore }
 
 // Tipping this many segments, however long they are, is off by far less than half the globe's area.
 const segments_per_stretch = 1000
@@ -76,7 +76,15 @@ fn tip_ring(pole: Point, ring: [Point], edit moved: List<Coastline>) -> Bool {
 
 // The land of a globe. A walk down any meridian starts on land or at sea, from just beyond latitude
 // 90, and changes from one to the other at each piece of shore that it steps over.
-pub data Land { count: Count, starts_on_land: Bool, shores: List<List<Piece>> }
+pub type Land {
+  pub readonly count: Count,
+  pub readonly starts_on_land: Bool,
+  pub readonly shores: List<List<Piece>>,
+}
+  claim @shores.size == @count
+  claim every gore, share in @shores {
+    every piece in share { piece.gore == gore and is_inside_its_gore(@count, piece) }
+  }
 
 // The land is decided on the map as written, and then carried along to put `pole` on top.
 pub fn Land.new(count: Count, pole: Point?, coastlines: [Coastline]) -> Land {
@@ -90,4 +98,18 @@ pub fn Land.new(count: Count, pole: Point?, coastlines: [Coastline]) -> Land {
   }
 
   Land { count, starts_on_land, shores: share_out(count, moved) }
+}
+
+pub proof fn an_open_coastline_changes_no_land(
+  count: Count,
+  pole: Point?,
+  earlier: [Coastline],
+  open: Coastline,
+  later: [Coastline],
+) {
+  require earlier.size + later.size < Size.max_items()
+  require open.size > 0, not is_same_place(open[0], open[open.size - 1])
+  claim if Land(count, pole, earlier + later) returns without {
+    if Land(count, pole, earlier + [open] + later) returns including { including == without }
+  }
 }

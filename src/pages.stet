@@ -76,7 +76,7 @@ fn Booklet.of(
   coastlines: [Coastline],
   take land: Land?,
 ) -> Booklet {
-  claim result.layout == layout and result.moved_pole == moved_pole
+  claim result.layout == layout and result.moved_pole == moved_pole and result.land == old land
   claim every coastline in coastlines {
     every point in coastline { result.prints(point) }
   }
@@ -99,7 +99,7 @@ pub fn Booklet.new(
   coastlines: [Coastline],
   is_shaded: Bool = false,
 ) -> Booklet {
-  claim result.layout == layout
+  claim result.layout == layout and (result.land is not none) == is_shaded
 
   // No point is lost on the way to the pages, whether or not the pole is moved.
   claim every coastline in coastlines {
