@@ -8,6 +8,7 @@ Build it with `stet release -o out/gores`. Then:
     out/gores samples/earth.txt --diameter 100 > globe.svg
     out/gores samples/earth.txt --diameter 12in --gores 18 --paper letter --out pages
     out/gores samples/earth.txt --diameter 8cm --pole -33.9,151.2 --out sydney-on-top
+    out/gores samples/earth.txt --diameter 100 --shade > colored.svg
 
 | Option | Meaning |
 |-|-|
@@ -15,6 +16,7 @@ Build it with `stet release -o out/gores`. Then:
 | `-d`, `--diameter` | The ball's diameter, in millimeters unless it ends in `cm` or `in`. Required. |
 | `-n`, `--gores` | How many gores, 12 by default. More of them lie flatter on the ball. |
 | `--pole LAT,LON` | The place on your map to put at the top of the globe. `90,0` is the usual one. |
+| `--shade` | Color the land and the sea. |
 | `--paper` | `a4` (the default), `a3`, `letter` or `tabloid`. |
 | `-o`, `--out` | A folder for the pages, as `page-1-of-2.svg` and so on. Without it, one SVG is printed, with the pages one below another. |
 
@@ -42,6 +44,32 @@ to -170 crosses the date line, and a line all the way around needs points in bet
 Input with no points makes a blank globe to draw on, and exits with 0. Once its pages are printed or
 saved, it writes `gores: no coastlines were given, so the globe is blank` to standard error.
 
+## Land and sea
+
+`--shade` colors all of each strip, beneath its lines and its label: land `#e4dca8` and sea `#e6f3fb`.
+Labels and parallels are darker, to show up. What's land is decided on the map as you wrote it, and
+`--pole` carries the colors along with the coast.
+
+- A coastline is closed if its last point is its first, give or take whole turns of longitude. A dot
+  is closed, and encloses nothing.
+- Its inside is what it encloses on the plain latitude and longitude grid. Where it crosses itself,
+  stepping over its line still swaps inside and outside.
+- One that goes around the globe an odd number of times, like Antarctica, encloses one pole. That's
+  the north pole if its highest and lowest latitudes add up to more than 0, and otherwise the south.
+- A place inside an odd number of closed coastlines is land, and all else is sea. So lakes, and
+  islands in lakes, need no marking, and neither the order nor the direction of coastlines matters.
+
+**Where two islands overlap, there's sea.** Join them into one coastline if you want land there.
+
+An open coastline, such as a river, is drawn but changes no color. In case that's a mistake, once the
+pages are out `--shade` writes one line to standard error, and exits with 0. It gives their count, and
+the line of the first one's first point:
+
+    gores: open coastlines aren't shaded: 2, the first on line 4
+
+On a strip with very detailed coast, from about 20,000 points, the land is filled in cells of 0.1 mm,
+so that a browser can still open the page. Their edges are hidden under the coast and the outline.
+
 ## Making the globe
 
 Print at 100%, and check the 50 mm line at the foot of the page. The one long SVG is spaced so that
@@ -60,8 +88,8 @@ strip's label may shrink as far as it has to, and may be too small to read.
 ## What's proved
 
 The proofs are about whole millidegrees and micrometers, for any run that finishes. They start from
-the coastlines once they're read, and stop at the straight pieces of coast that each page is given to
-draw.
+the coastlines once they're read, and stop at the straight pieces of coast, and of the land's border,
+that each page is given to draw.
 
 - Every longitude maps to a gore index from zero to one less than the count, and lies between that
   gore's edges. Gores overlap only on their edges.
@@ -80,14 +108,21 @@ draw.
   Coast that crosses a cut meets itself there, within half a millidegree of the piece's line.
 - Each part of each gore has a space on exactly one page, in order. The spaces are inside the
   margins, don't overlap, and are large enough for the part at true size.
-- A pole at latitude 90 gives the same layout and pieces as no pole option, and the pages are drawn
-  from those alone.
+- A pole at latitude 90 gives the same layout, pieces and land as no pole option, and the pages are
+  drawn from those alone.
+- All of that holds with `--shade` too, which leaves the layout and the pieces as they are.
+- A coastline counts as closed just when it ends where it starts, and adding an open one changes no
+  land. The border of a part's land never reaches past the part's edges or its cuts. Which places are
+  land is only tested.
 
 ## What's only tested
 
-- Reading coastlines and options, saving every page with `--out`, and saying that a globe is blank.
+- Reading coastlines and options, saving every page with `--out`, and saying that a globe is blank or
+  has open coastlines.
 - That the rotation for a moved pole puts places where they belong, that its short segments follow the
   coast, and that working them out comes to an end.
+- Which places are land, that a moved pole carries them along, and that colors match across seams
+  and cuts.
 - The paper sizes, and all of the drawing, including that it draws each space with the pieces that
   it's given.
 
@@ -100,5 +135,9 @@ taking each character to be as wide as a digit of DejaVu Sans.
 Where Chromium is installed, test/print.py prints over 70 pages to PDF on each kind of paper, and
 measures every sheet's margins and 50 mm line. No test runs a printer, so still check that line.
 
+Shaded pages of generated maps are compared with a plain model of the rules for land, with coast on
+seams, cuts and poles. Tests also check that the colors meet under the coast, stay inside the outline
+and move nothing. test/shade.py opens a shaded million points in Chromium, and reads back the pixels.
+
 Overflow, indexes and ranges that aren't proved safe are checked at run time, and so is that the
-rotation gives a real latitude and longitude.
+rotation gives a real latitude and longitude, and that the land's border closes.
