@@ -46,8 +46,6 @@ proof fn a_piece_stops_at_an_edge(count: Count, gore: Int, piece: Piece, start: 
     <= distance_to(start, end, piece.end.longitude)
   claim piece.end.longitude.floor_mod(full_turn) == edge(count, gore)
   claim distance_to(start, end, piece.end.longitude) == distance_to(start, end, edge(count, gore))
-
-  gores.edges_are_in_order(count, gore, count)
 }
 
 proof fn a_seam_is_a_crossing(
