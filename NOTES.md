@@ -11,7 +11,8 @@ None.
    less than the gore count.
 4. The gores close around the ball. Their widths add up to the full circle.
 5. With the pole in its usual place, the output is the same as with no pole option.
-6. Every gore is printed once, at true size, inside the page's margins and clear of the others.
+6. Every gore is printed once, at true size, inside the page's margins and clear of the others. That
+   goes for its tabs too.
 7. Every strip has one label, inside its outline, and no two strips of a globe have the same one.
 8. On a globe of fewer than 100 gores, no strip that's 10 mm wide or more has a label under 2 mm.
 9. A blank globe is never made without a word.
@@ -19,6 +20,8 @@ None.
     that, so the colors match across every seam and cut.
 11. `--shade` colors all of each strip and nothing outside its outline, beneath every line and label.
     It moves and resizes nothing, and without it nothing is colored.
+12. Tabs neither add to the map nor take from it. They're bare paper, and the finished globe has the
+    same size, coast and colors with them as without.
 
 ## Other rules
 - `--pole` tips the map the shortest way, with no twist about the new axis, so latitude 90 is the usual place whatever longitude comes with it.
@@ -35,6 +38,8 @@ None.
 - A longitude is refused if its millidegrees don't fit in 64 bits, which is past about 9e15 degrees.
 - With a moved pole, the captions, the equator and the parallels are those of the new globe, and the footer names the pole.
 - The parts of a tall gore are bands of equal height, to the millidegree, numbered from the north. Coast that runs along a cut is drawn on both.
+- A tab's length is rounded to a micrometer, as the diameter is, before it's checked against 1 and 20 mm.
+- The east tab ends level with its part's cuts, and the tab below is only as wide as the gore, so there's a notch between the two.
 - A label stands upright, on its strip's center line, in a clear spot near the middle. Spots are a 24th of the strip apart. To get clear of coast it may shrink to 2 mm, or by a fifth if the strip has no room for 2 mm. Failing that, it goes over the coast.
 - `--out` makes its folder and replaces pages of the same name. It removes nothing, so pages from a run with another page count stay.
 - A run of `--out` that's killed leaves no half-written page, but may leave a hidden temporary file in the folder.
