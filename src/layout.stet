@@ -1,7 +1,7 @@
 // Arranges the gores on pages, in rows of equal cells. All lengths are micrometers.
 import ./bands { PartCount }
 import ./gores { Count, full_turn }
-import ./lengths { Length, mm }
+import ./lengths { Length, TabLength, mm }
 import ./points { half_turn }
 
 pub table Paper | width: Int | height: Int {
@@ -33,55 +33,99 @@ pub fn arc_length(diameter: Length, millidegrees: gores.Meridian) -> Int {
   (circumference(diameter) * millidegrees).ceil_div(full_turn)
 }
 
+// Returns how many parts a gore takes if none is longer than `room`.
+fn parts_within(room: Int, diameter: Length) -> PartCount {
+  angle_per_part = room * full_turn / circumference(diameter)
+  half_turn.ceil_div(angle_per_part)
+}
+
+// The width includes any tab.
 pub data TooWide { gore_width: Int }
 
-// Each gore is cut into as few parts as fit the page. A cell holds one part, above its caption.
+// Each gore is cut into as few parts as fit the page. A cell holds one part and its tabs, above
+// its caption.
 pub type Layout {
   pub readonly paper: Paper,
   pub readonly count: Count,
   pub readonly diameter: Length,
+  pub readonly tab: TabLength?,
   pub readonly parts: PartCount,
   pub readonly cell_width: Int,
   pub readonly cell_height: Int,
+  pub readonly center_line: Int,  // of a part and its caption, from the left of their cell
 }
   claim 0 < @cell_width <= @paper.usable_width()
   claim 0 < @cell_height <= @paper.usable_height()
 
-pub fn Layout.new(paper: Paper, count: Count, diameter: Length) -> Layout {
+pub fn Layout.new(paper: Paper, count: Count, diameter: Length, tab: TabLength? = none) -> Layout {
   claim never panics
   claim if succeeds {
-    result.paper == paper and result.count == count and result.diameter == diameter
+    result.paper == paper
+      and result.count == count
+      and result.diameter == diameter
+      and result.tab == tab
   }
 
-  // Only a gore's width can be too much, and every part of every gore fits in a cell.
-  claim fails == (arc_length(diameter, gores.width(count, 0)) > paper.width - 2 * margin)
+  // Only a gore's width can be too much, and every part of every gore fits in a cell with its tabs.
+  spec extra = tab else 0
+  claim fails == (arc_length(diameter, gores.width(count, 0)) + extra > paper.width - 2 * margin)
   claim if succeeds {
     every gore in 0..count {
-      arc_length(diameter, gores.width(count, gore)) <= result.cell_width
+      arc_length(diameter, gores.width(count, gore)) + extra <= result.cell_width
+    }
+  }
+
+  // It does so where it's drawn, to half a micrometer, with the tab on its right.
+  claim if succeeds {
+    every gore in 0..count {
+      arc_length(diameter, gores.width(count, gore)) <= 2 * result.center_line + 1
+        and arc_length(diameter, gores.width(count, gore))
+          <= 2 * (result.cell_width - result.center_line - extra)
     }
   }
 
   claim if succeeds {
     every part in 0..result.parts {
-      arc_length(diameter, bands.band_of(result.parts, part).height()) + caption_height
+      arc_length(diameter, bands.band_of(result.parts, part).height())
+          + caption_height
+          + (if part < result.parts - 1 { extra } else { 0 })
         <= result.cell_height
     }
   }
 
-  // With one part fewer, the tallest wouldn't fit.
+  // With one part fewer, the tallest wouldn't fit. A whole gore needs no room for a tab below.
   claim if succeeds and result.parts > 1 {
-    arc_length(diameter, half_turn.ceil_div(result.parts - 1)) + caption_height
+    arc_length(diameter, half_turn.ceil_div(result.parts - 1))
+        + caption_height
+        + (if result.parts > 2 { extra } else { 0 })
       > paper.height - 2 * margin - footer_height
   }
 
   gore_width = arc_length(diameter, full_turn.ceil_div(count))
-  if gore_width > paper.usable_width() { fail TooWide { gore_width } }
+  tab_beside: Int = tab else 0
+  if gore_width + tab_beside > paper.usable_width() {
+    fail TooWide { gore_width: gore_width + tab_beside }
+  }
 
-  // This is at least a millidegree, since that much fits across the page, which is the shorter way.
-  angle_per_page = (paper.usable_height() - caption_height) * full_turn / circumference(diameter)
-  parts = half_turn.ceil_div(angle_per_page)
-  cell_height = arc_length(diameter, half_turn.ceil_div(parts)) + caption_height
-  Layout { paper, count, diameter, parts, cell_width: max(gore_width, caption_width), cell_height }
+  // A narrow gore's tab can use the room above the end of its caption.
+  bare_width = max(gore_width, caption_width)
+  cell_width = max(bare_width, (bare_width + gore_width).ceil_div(2) + tab_beside)
+
+  // A millidegree and a tab fit in this, since they fit across the page, which is the shorter way.
+  room = paper.usable_height() - caption_height
+  tab_below = if parts_within(room, diameter) == 1 { 0 } else { tab_beside }
+  parts = parts_within(room - tab_below, diameter)
+  cell_height = arc_length(diameter, half_turn.ceil_div(parts)) + tab_below + caption_height
+  Layout {
+    paper,
+    count,
+    diameter,
+    tab,
+    parts,
+    cell_width,
+    cell_height,
+    center_line: bare_width / 2,
+  }
 }
 
 fn Layout.columns(self) -> Int { (@paper.usable_width() + gap) / (@cell_width + gap) }

@@ -27,6 +27,29 @@ test "a gore that's too tall is cut into as few parts as fit" {
   expect Layout(:a3, 12, 400 * mm).parts == 2
 }
 
+test "a gore is refused if it's too wide with its tab" {
+  expect Layout(:a4, 1, 54_112, 20 * mm) succeeds
+  expect Layout(:a4, 1, 54_113, 20 * mm) fails TooWide { gore_width: 190_002 }
+}
+
+test "a tab below can take one more part, but never cuts a gore that fits whole" {
+  expect Layout(:a4, 12, 165 * mm, 20 * mm).parts == 1
+  expect Layout(:a4, 12, 330 * mm).parts == 2
+  expect Layout(:a4, 12, 330 * mm, 2 * mm).parts == 3
+  expect Layout(:a4, 12, 328 * mm, 2 * mm).parts == 2
+}
+
+test "a narrow gore's tab takes no more paper until it reaches past the caption" {
+  expect Layout(:a4, 12, 70 * mm, 3 * mm).cell_width == 26_000
+  expect Layout(:a4, 12, 70 * mm, 20 * mm).cell_width == 13_000 + 9163 + 20_000
+}
+
+test "the largest globe has room for a millidegree and the largest tab" {
+  paper = each(Paper.all)
+  diameter = (paper.usable_width() - 20 * mm) * 360_000 * 113 / 355
+  expect Layout(paper, 360_000, diameter, 20 * mm).parts == 180_000
+}
+
 type FewGores = Int where 1 <= it <= 100
 type ClassroomGlobe = Int where 1 <= it <= 1000 * mm
 
@@ -34,8 +57,9 @@ test "each part of each gore is on exactly one page" (
   paper: Paper,
   count: FewGores,
   diameter: ClassroomGlobe,
+  tab: TabLength?,
 ) {
-  layout = Layout(paper, count, diameter) catch _ { return }
+  layout = Layout(paper, count, diameter, tab) catch _ { return }
   var expected = List<(Int, Int)>(), placed = List<(Int, Int)>()
   for gore in 0..count {
     for part in 0..layout.parts { expected.push((gore, part)) }

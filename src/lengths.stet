@@ -6,6 +6,8 @@ pub const inch = 25_400
 // No gore of a globe over 100 km across fits on any paper, so the limit turns away nothing usable.
 pub type Length = Int where 1 <= it <= 100_000_000 * mm
 
+pub type TabLength = Int where mm <= it <= 20 * mm
+
 type Thousandths = Decimal(3)
 
 const units = [("mm", mm), ("cm", 10 * mm), ("in", inch), ("", mm)]

@@ -171,7 +171,7 @@ fn Booklet.draw_cell(self, cell: Cell) -> Html {
   part = if @layout.parts == 1 { "" } else { ", part {cell.part + 1}" }
   west = meridian_name(edge(@layout.count, cell.gore))
   east = meridian_name(edge(@layout.count, cell.gore + 1))
-  x = in_millimeters(cell.left + @layout.cell_width / 2)
+  x = in_millimeters(cell.left + @layout.center_line)
   caption_top = @layout.cell_height - caption_height
   """
     <g class="gore" transform="translate({x} {in_millimeters(cell.top)})" text-anchor="middle">
