@@ -6,7 +6,7 @@ import ./bands { Band }
 import ./borders
 import ./gores { Count, edge, full_turn }
 import ./grid { Grid, Span }
-import ./lengths { Length, mm }
+import ./lengths { Length, TabLength, mm }
 import ./points { Point, quarter_turn }
 import ./split { Piece, is_inside_its_gore }
 
@@ -52,7 +52,8 @@ table Ink | label: Str | parallel: Str {
 
 // A gore, or one part of a tall one. It's drawn in millimeters from the middle of its north end,
 // with x east and y south.
-pub data Strip { count: Count, diameter: Length, gore: Int, band: Band } where 0 <= gore < count
+pub data Strip { count: Count, diameter: Length, gore: Int, band: Band, tab: TabLength? = none }
+  where 0 <= gore < count
 
 fn Strip.west(self) -> Int { edge(@count, @gore) }
 fn Strip.east(self) -> Int { edge(@count, @gore + 1) }
@@ -123,6 +124,43 @@ fn Strip.outline_path(self) -> Text {
   northeast = Point { ..northwest, longitude: @east() }
   south_end = "L{@coordinates(F64(southeast.latitude), F64(southeast.longitude))}"
   "{@move_to(northwest)}{@line(northwest, southwest)}{south_end}{@line(southeast, northeast)}Z"
+}
+
+// Returns the free edges of the tab on the east. It's drawn as if the gore were `width` millimeters
+// wider on that side, so it narrows as the gore does.
+fn Strip.east_tab_path(self, width: F64) -> Text {
+  northeast = Point { latitude: @band.north, longitude: @east() }
+  southeast = Point { latitude: @band.south, longitude: @east() }
+  outer_edge = F64(@east()) + width / @mm_per_millidegree()
+  var path = "{@move_to(northeast)}L{@coordinates(F64(@band.north), outer_edge)}"
+  each_step(
+    northeast,
+    southeast,
+    (latitude, _) => path.add("L{@coordinates(latitude, outer_edge)}"),
+  )
+  "{path}L{@coordinates(F64(@band.south), F64(@east()))}"
+}
+
+// Returns the free edges of the tab below a cut. On a very large globe it's under a millidegree
+// deep, so its corners can't be Points.
+fn Strip.south_tab_path(self, depth: F64) -> Text {
+  angle = depth / @mm_per_millidegree()
+  steps = (angle / F64(max_step)).ceil().to_int() else panic("a tab's depth is finite")
+  latitudes = List.filled_by(steps + 1, step => F64(@band.south) - angle * F64(step) / F64(steps))
+  west_side = latitudes.map(latitude => @coordinates(latitude, F64(@west())))
+  east_side = latitudes.reversed().map(latitude => @coordinates(latitude, F64(@east())))
+  "M{(west_side + east_side).join("L")}"
+}
+
+fn Strip.tabs(self) -> List<Html> {
+  length = F64(@tab else return []) / F64(mm)
+  var paths: List<Text> = [@east_tab_path(length)]
+  if @band.south > -quarter_turn { paths.push(@south_tab_path(length)) }
+
+  paths.map(path => """
+    <path class="tab" d="{path}" stroke="black" stroke-width="0.15" stroke-dasharray="1 0.7"/>
+
+    """)
 }
 
 // The border is drawn in the very steps that the coast is, so the colors meet under it.
@@ -314,7 +352,7 @@ pub fn Strip.draw(self, label: Str, pieces: [Piece], border: List<Piece>? = none
   """
     <g fill="none" stroke-linecap="round" stroke-linejoin="round">
     {fills}{@parallels(ink)}{@label(label, pieces, ink)}
-    {coasts}<path class="outline" d="{@outline_path()}" stroke="black" stroke-width="0.15"/>
+    {coasts}{@tabs()}<path class="outline" d="{@outline_path()}" stroke="black" stroke-width="0.15"/>
     </g>
     """
 }

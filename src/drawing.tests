@@ -51,6 +51,13 @@ test "a part is drawn from its own north end, with only its own coast" {
   expect svg.text().contains(`class="coast" d="M0,0L0,1L0,2"`)
 }
 
+test "a tab runs from the outline and back to it, and one below a cut is as wide as the gore" {
+  strip = Strip { ..second_of_twelve, band: Band { north: 60_000, south: 58_000 } }
+  expect strip.outline_path() == "M-7.5,0L-7.726,1L-7.949,2L7.949,2L7.726,1L7.5,0Z"
+  expect strip.east_tab_path(2.0) == "M7.5,0L8.5,0L8.756,1L9.009,2L7.949,2"
+  expect strip.south_tab_path(2.0) == "M-7.949,2L-8.17,3L-8.388,4L8.388,4L8.17,3L7.949,2"
+}
+
 test "a label steps aside for coast, if there's a clear spot" {
   beside = Piece { gore: 1, start: at(-9, 31), end: at(9, 31) }
   across = Piece { gore: 1, start: at(2, 30), end: at(2, 60) }

@@ -82,6 +82,12 @@ pub fn outline_of(strip: Str) -> List<(F64, F64)> {
   corners(between(strip, `class="outline" d="`, `"`))
 }
 
+// Returns the corners of each tab's free edges. The one on the east comes first.
+pub fn tabs_of(strip: Str) -> List<List<(F64, F64)>> {
+  lines = strip.lines().filter(line => line.contains(`class="tab"`))
+  lines.map(line => corners(between(line, ` d="`, `"`)))
+}
+
 pub fn height_of(strip: Str) -> F64 {
   outline_of(strip).map(corner => corner.1).max_by(y => y) else 0.0
 }

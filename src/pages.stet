@@ -166,7 +166,14 @@ fn Booklet.label(self, cell: Cell) -> Text {
 
 fn Booklet.draw_cell(self, cell: Cell) -> Html {
   band = bands.band_of(@layout.parts, cell.part)
-  strip = Strip { count: @layout.count, diameter: @layout.diameter, gore: cell.gore, band }
+  strip = Strip {
+    count: @layout.count,
+    diameter: @layout.diameter,
+    gore: cell.gore,
+    band,
+    tab: @layout.tab,
+  }
+
   border = @land.map(land => border_of(land, cell.gore, band))
   part = if @layout.parts == 1 { "" } else { ", part {cell.part + 1}" }
   west = meridian_name(edge(@layout.count, cell.gore))
