@@ -6,7 +6,7 @@ import ./coast_file { BadLine, CoastFile }
 import ./gores
 import ./land
 import ./layout { Layout, Paper }
-import ./lengths { Length, in_millimeters }
+import ./lengths { Length, TabLength, in_millimeters }
 import ./pages { Booklet }
 import ./points { Point, in_degrees }
 
@@ -19,6 +19,17 @@ Diameter is Shown {
 Diameter is FromText {
   misfit = "must be a length from 0.001 mm to 100 km, such as 120mm, 12cm or 4.75in"
   fn read(text: Str) -> Diameter? { Diameter { length: try lengths.parse(text) } }
+}
+
+data Tab { length: TabLength }
+
+Tab is Shown {
+  fn text(self) -> Text { in_millimeters(@length) }
+}
+
+Tab is FromText {
+  misfit = "must be a length from 1 mm to 20 mm, such as 3mm, 0.5cm or 0.125in"
+  fn read(text: Str) -> Tab? { Tab { length: try TabLength.of(try lengths.parse(text)) } }
 }
 
 data Pole { place: Point }
@@ -43,6 +54,7 @@ data Options {
   gores: gores.Count = 12,  // how many strips go around the ball
   pole: Pole?,  // the place on the map to put at the top of the globe
   shade: Bool,  // color the land and the sea
+  tab: Tab?,  // give each strip a flap this wide, from 1 to 20 mm, to glue its neighbor over
   paper: Paper = :a4,  // the size of a page
   out: cli.File?,  // save each page as a file in this folder, instead of printing one long SVG
 }
@@ -53,6 +65,7 @@ Options is cli.Cli {
   gores as "-n --gores N",
   pole as "--pole LAT,LON",
   shade as "--shade",
+  tab as "--tab LENGTH",
   paper as "--paper",
   out as "-o --out FOLDER"
 }
@@ -64,9 +77,19 @@ const bad_options: u8 = 2
 const lost_output: u8 = 3
 
 fn plan_layout(options: Options) -> Layout {
-  Layout(options.paper, options.gores, options.diameter.length) catch too_wide {
+  Layout(
+    options.paper,
+    options.gores,
+    options.diameter.length,
+    options.tab?.length,
+  ) catch too_wide {
     width = in_millimeters(too_wide.gore_width)
-    message = "a gore would be {width} mm wide, which doesn't fit {options.paper.name} paper: use more gores or larger paper"
+    message = if options.tab is none {
+      "a gore would be {width} mm wide, which doesn't fit {options.paper.name} paper: use more gores or larger paper"
+    } else {
+      "a gore would be {width} mm wide with its tab, which doesn't fit {options.paper.name} paper: use more gores, a narrower --tab or larger paper"
+    }
+
     fail Failure { exit_code: bad_options, message }
   }
 }
