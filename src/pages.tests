@@ -422,7 +422,13 @@ fn width_of(strip: Str) -> F64 {
 // Returns a globe whose last gore, which has the longest labels, is `width` micrometers across and
 // has coast down its middle between two latitudes. It's narrower if the first wouldn't fit the
 // paper.
-fn globe_of(paper: Paper, count: Int, width: Int, coast: (Latitude, Latitude)) -> Booklet {
+fn globe_of(
+  paper: Paper,
+  count: Int,
+  width: Int,
+  coast: (Latitude, Latitude),
+  tab: TabLength? = none,
+) -> Booklet {
   longitude = 360_000 - 180_000 / count
   coastline: Coastline = [
     Point { latitude: coast.0, longitude },
@@ -430,9 +436,9 @@ fn globe_of(paper: Paper, count: Int, width: Int, coast: (Latitude, Latitude)) -
   ]
   girth = min(
     (width * 360_000).ceil_div(gores.width(count, count - 1)),
-    189 * mm * 360_000 / gores.width(count, 0),
+    (189 * mm - (tab else 0)) * 360_000 / gores.width(count, 0),
   )
-  Booklet(Layout(paper, count, (girth * 113).ceil_div(355)), none, [coastline])
+  Booklet(Layout(paper, count, (girth * 113).ceil_div(355), tab), none, [coastline])
 }
 
 fn part_of_last_gore(booklet: Booklet, part: Int) -> Text {
@@ -854,4 +860,16 @@ test "a globe that takes one more part with tabs has the same size, coast and co
   strips = strips_in(printed(Booklet(layout, top, coastlines, true))).map(strip => copy strip)
   expect (strips[..3].sum(strip => height_of(strip)) - pi * 160.0).abs() <= 0.002
   expect_colors(Ball { strips, count: 7, diameter: 320 }, top, coastlines)
+}
+
+test "the parts that tabs call for have labels that are legible and inside their outlines" (
+  paper: Paper,
+  count: UnderAHundred,
+  width: GoreWidth,
+  coast: (Latitude, Latitude),
+  tab: TabLength,
+) {
+  booklet = globe_of(paper, count, width, coast, tab)
+  expect_legible_labels(booklet)
+  expect_labels_inside(booklet)
 }

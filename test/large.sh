@@ -28,6 +28,15 @@ for pole in 90,0 -20,135; do
   awk 'length > 1000000 { exit 1 }' shaded.svg
 done
 
+# Tabs leave all of that coast and land as it is.
+grep -E 'class="(coast|land)"' shaded.svg > map
+"$PROGRAM" ring --diameter 100 --pole -20,135 --shade --tab 20 > tabbed.svg
+grep -E 'class="(coast|land)"' tabbed.svg | cmp - map
+[ "$(count 'class="tab"' < tabbed.svg)" = 12 ]
+
 # The equator crosses every one of the gores.
 printf '0 0\n0 120\n0 240\n0 360\n' > equator
 [ "$("$PROGRAM" equator --diameter 10 --gores 3600 | count 'class="coast"')" = 3600 ]
+
+# These gores are in two parts, with three tabs between them.
+[ "$("$PROGRAM" equator --diameter 200 --gores 3600 --tab 20 | count 'class="tab"')" = 10800 ]

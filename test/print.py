@@ -39,8 +39,8 @@ def sheets_in(pdf):
 
 
 def strokes_in(commands):
-    """Yields each stroke's corners, in millimeters from the bottom left, and whether it's closed."""
-    transforms, saved, corners, is_closed = [], [], [], False
+    """Yields each stroke's corners, in millimeters from the bottom left, and its kind."""
+    transforms, saved, corners, kind = [], [], [], "open"
     for line in commands.splitlines():
         *operands, operator = line.split() or [""]
         if operator == "q":
@@ -55,10 +55,11 @@ def strokes_in(commands):
                 x, y = a * x + c * y + e, b * x + d * y + f
             corners.append((x * MM_PER_POINT, y * MM_PER_POINT))
         elif operator == "h":
-            is_closed = True
-        elif operator == "S":
-            yield corners, is_closed
-            corners, is_closed = [], False
+            kind = "closed"
+        elif operator in ("S", "f") and corners:
+            # Chromium prints a dashed line by filling in its dashes.
+            yield corners, "dashed" if operator == "f" else kind
+            corners, kind = [], "open"
 
 
 def check(svg, paper):
@@ -72,13 +73,15 @@ def check(svg, paper):
 
         # Only an outline is closed, and the 50 mm line is drawn last.
         strokes = list(strokes_in(commands))
-        outlines = [corners for corners, is_closed in strokes if is_closed]
+        outlines = [corners for corners, kind in strokes if kind == "closed"]
+        tabs = [corners for corners, kind in strokes if kind == "dashed"]
         ruler = strokes[-1][0]
-        for corners in outlines + [ruler]:
+        for corners in outlines + tabs + [ruler]:
             room = min(min(x, y, width - x, height - y) for x, y in corners)
             assert room > MARGIN - SLACK, f"{where}: a line is {room:.2f} mm from the paper's edge"
 
         assert len(outlines) == page.count('class="outline"'), f"{where}: {len(outlines)} outlines"
+        assert len(tabs) == page.count('class="tab"'), f"{where}: {len(tabs)} tabs"
         assert abs(ruler[-1][0] - ruler[0][0] - 50) < 0.03, f"{where}: the 50 mm line"
 
 
@@ -95,3 +98,9 @@ for name, paper in PAPERS.items():
 
     subprocess.run(command + ["--out", name], input=b"", check=True)
     check(max(Path(name).iterdir()), paper)
+
+# With their tabs, these gores are within a millimeter of both side margins.
+tabbed = Path("tabbed.svg")
+command = [os.environ["PROGRAM"], "--diameter", "432", "--gores", "8", "--tab", "20"]
+tabbed.write_bytes(subprocess.check_output(command, input=b""))
+check(tabbed, PAPERS["a4"])
