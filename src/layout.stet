@@ -35,8 +35,21 @@ pub fn arc_length(diameter: Length, millidegrees: gores.Meridian) -> Int {
 
 // Returns how many parts a gore takes if none is longer than `room`.
 fn parts_within(room: Int, diameter: Length) -> PartCount {
+  // A gore that has to be cut has no part that's very short.
+  claim if result > 1 and room > 0 {
+    every part in 0..result {
+      room < 4 * arc_length(diameter, bands.band_of(result, part).height())
+    }
+  }
+
   angle_per_part = room * full_turn / circumference(diameter)
-  half_turn.ceil_div(angle_per_part)
+  parts = half_turn.ceil_div(angle_per_part)
+  prove if parts > 1 and room > 0 { parts * angle_per_part < full_turn }
+  prove if parts > 1 and room > 0 {
+    every part in 0..parts { angle_per_part < 4 * bands.band_of(parts, part).height() }
+  }
+
+  parts
 }
 
 // The width includes any tab.
@@ -90,6 +103,13 @@ pub fn Layout.new(paper: Paper, count: Count, diameter: Length, tab: TabLength? 
           + caption_height
           + (if part < result.parts - 1 { extra } else { 0 })
         <= result.cell_height
+    }
+  }
+
+  // A tab below a cut never reaches past the part that covers it, and so never past the pole.
+  claim if succeeds {
+    every part in 1..result.parts {
+      extra < arc_length(diameter, bands.band_of(result.parts, part).height())
     }
   }
 

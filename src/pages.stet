@@ -143,6 +143,22 @@ pub proof fn the_usual_pole_changes_nothing(
   }
 }
 
+// Two layouts of as many gores may differ in their tabs and in their parts, but not in the map.
+pub proof fn tabs_change_no_coast_or_land(
+  plain: Layout,
+  tabbed: Layout,
+  pole: Point?,
+  coastlines: [Coastline],
+  is_shaded: Bool,
+) {
+  require tabbed.count == plain.count
+  claim if Booklet(plain, pole, coastlines, is_shaded) returns before {
+    if Booklet(tabbed, pole, coastlines, is_shaded) returns after {
+      after.shares == before.shares and after.land == before.land
+    }
+  }
+}
+
 fn parallel_name(latitude: Int) -> Text {
   if latitude == 0 { return "0°" }
   if latitude > 0 { "{in_degrees(latitude)}°N" } else { "{in_degrees(-latitude)}°S" }
