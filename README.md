@@ -9,6 +9,7 @@ Build it with `stet release -o out/gores`. Then:
     out/gores samples/earth.txt --diameter 12in --gores 18 --paper letter --out pages
     out/gores samples/earth.txt --diameter 8cm --pole -33.9,151.2 --out sydney-on-top
     out/gores samples/earth.txt --diameter 100 --shade > colored.svg
+    out/gores samples/earth.txt --diameter 100 --tab 3 > with-tabs.svg
 
 | Option | Meaning |
 |-|-|
@@ -17,12 +18,13 @@ Build it with `stet release -o out/gores`. Then:
 | `-n`, `--gores` | How many gores, 12 by default. More of them lie flatter on the ball. |
 | `--pole LAT,LON` | The place on your map to put at the top of the globe. `90,0` is the usual one. |
 | `--shade` | Color the land and the sea. |
+| `--tab LENGTH` | Give each strip a flap for its neighbor to be glued over. It's written like the diameter, from 1 mm to 20 mm. |
 | `--paper` | `a4` (the default), `a3`, `letter` or `tabloid`. |
 | `-o`, `--out` | A folder for the pages, as `page-1-of-2.svg` and so on. Without it, one SVG is printed, with the pages one below another. |
 
 It exits with 1 for a mistake in the coastlines, 2 for a wrong option, a gore that's too wide for the
-paper or a file that can't be read, and 3 if the pages can't be written. A closed pipe, as with
-`| head`, ends it quietly with 141.
+paper (counting its tab) or a file that can't be read, and 3 if the pages can't be written. A closed
+pipe, as with `| head`, ends it quietly with 141.
 
 ## Coastlines
 
@@ -85,6 +87,29 @@ Cutting out takes the captions off, so each strip has a label inside its outline
 its widest has a label with a font size from 2 to 2.5 mm, even if that puts it over a coast. Any other
 strip's label may shrink as far as it has to, and may be too small to read.
 
+### With tabs
+
+Without `--tab`, strips only butt against each other. With it, they overlap on bare paper, and the
+finished globe has the same size, coast and colors.
+
+- Every strip has a tab along its east edge, the right one as printed. It's LENGTH wide at the
+  equator, and narrows with the gore to nothing at the poles.
+- Where a gore is in parts, each but the last also has a tab below its cut. It's LENGTH deep, and its
+  sides follow the gore's edges.
+
+With `--pole`, these are the new globe's east, equator and poles. Tabs take room, so a globe may need
+more pages, and a gore that's already in parts may need more of them.
+
+1. Cut along the dashed line where there's a tab, and along the solid outline everywhere else. Don't
+   cut or fold the solid line between a strip and its tab.
+2. Glue gore 1 to the ball, but leave its left edge loose, as far in as a tab is wide.
+3. Glue each next gore over the tab of the one before, with its left edge on that one's solid line.
+   If it's in parts, start with part 1, and glue each next part over the tab above, up to its line.
+4. The last gore's tab tucks under gore 1. Then glue gore 1's loose edge down over it.
+
+A tab that's wider than a gore runs on under the gores after it. Then the last few tabs all have to
+tuck under the first gores, so it's easier to choose a narrower one.
+
 ## What's proved
 
 The proofs are about whole millidegrees and micrometers, for any run that finishes. They start from
@@ -111,6 +136,10 @@ that each page is given to draw.
 - A pole at latitude 90 gives the same layout, pieces and land as no pole option, and the pages are
   drawn from those alone.
 - All of that holds with `--shade` too, which leaves the layout and the pieces as they are.
+- It holds with `--tab` as well, which changes no gore's pieces or land. A space then also has room for
+  the tab on its part's right and the one below, and the parts are as few as fit with a tab below the
+  tallest. A gore that fits whole stays whole, and a tab below is shorter than the next part. The
+  shape of the tabs, and that they're bare, are only tested.
 - A coastline counts as closed just when it ends where it starts, and adding an open one changes no
   land. The border of a part's land never reaches past the part's edges or its cuts. Which places are
   land is only tested.
@@ -138,6 +167,11 @@ measures every sheet's margins and 50 mm line. No test runs a printer, so still 
 Shaded pages of generated maps are compared with a plain model of the rules for land, with coast on
 seams, cuts and poles. Tests also check that the colors meet under the coast, stay inside the outline
 and move nothing. test/shade.py opens a shaded million points in Chromium, and reads back the pixels.
+
+Tabs are measured on the SVG against the ball's own geometry, on globes from tiny to huge. Tests check
+that they're inside the margins and clear of captions and other strips, that they add only dashed
+lines, and that a globe that needs another part for them keeps its size, coast and colors.
+test/print.py measures their margins on paper too.
 
 Overflow, indexes and ranges that aren't proved safe are checked at run time, and so is that the
 rotation gives a real latitude and longitude, and that the land's border closes.
