@@ -112,37 +112,43 @@ tuck under the first gores, so it's easier to choose a narrower one.
 
 ## What's proved
 
-The proofs are about whole millidegrees and micrometers, for any run that finishes. They start from
-the coastlines once they're read, and stop at the straight pieces of coast, and of the land's border,
-that each page is given to draw.
+The proofs start once the coastlines and options are read. They stop at the plan for the pages: where
+each strip goes, and which straight pieces of coast it has. Drawing that plan is only tested. A strip
+is a whole gore, or one part of a tall one.
 
-- Every longitude maps to a gore index from zero to one less than the count, and lies between that
-  gore's edges. Gores overlap only on their edges.
-- The widths add up to the full circle, and each is within a millidegree of an equal share.
-- No point is lost. Each one is the end of a piece on some page, even if it's on a seam, a cut or a
-  pole. With a moved pole, that holds for the place that the rotation gives it.
-- A segment's pieces run the short way from its start to its end, with nothing skipped or doubled.
-  Each gore is handed exactly its own pieces, once each. Splitting and handing out can't crash or loop
-  forever, as long as memory lasts.
-- At every edge that a segment crosses, however long it is, the gores on both sides have a piece that
-  ends on that edge. The two ends are at one latitude, within half a millidegree of the straight
-  line, and both reach a page even if the gores are in parts. With a moved pole, these are the short
-  segments that follow the tipped coast.
-- A tall gore's parts run from pole to pole, and are as few as fit the paper. Each part has its whole
-  stretch of each of its gore's pieces and no other coast, so nothing is beyond its edges or its cuts.
-  Coast that crosses a cut meets itself there, within half a millidegree of the piece's line.
-- Each part of each gore has a space on exactly one page, in order. The spaces are inside the
-  margins, don't overlap, and are large enough for the part at true size.
-- A pole at latitude 90 gives the same layout, pieces and land as no pole option, and the pages are
-  drawn from those alone.
-- All of that holds with `--shade` too, which leaves the layout and the pieces as they are.
-- It holds with `--tab` as well, which changes no gore's pieces or land. A space then also has room for
-  the tab on its part's right and the one below, and the parts are as few as fit with a tab below the
-  tallest. A gore that fits whole stays whole, and a tab below is shorter than the next part. The
-  shape of the tabs, and that they're bare, are only tested.
-- A coastline counts as closed just when it ends where it starts, and adding an open one changes no
-  land. The border of a part's land never reaches past the part's edges or its cuts. Which places are
-  land is only tested.
+These hold for any run that finishes, with or without `--shade` and `--tab`. With a moved pole, they're
+about the coast after it's been moved. That it moves to the right place is only tested.
+
+Gores
+- Every longitude belongs to a gore, and lies between that gore's edges. Gores share only their edges.
+- The gores' widths add up to the full circle. Each is within a thousandth of a degree of an equal share.
+- A tall gore's parts run from pole to pole, and are as few as fit the paper. With tabs, that counts
+  room for a tab below the tallest part. A gore that fits whole stays whole.
+
+Coast
+- No point is lost, even on a gore's edge, a cut or a pole.
+- A segment goes the short way around, with nothing skipped or doubled. Splitting it among the gores
+  can't crash or loop forever, as long as memory lasts.
+- Each strip has all of its own coast and no other, so none runs past its edges or its cuts.
+- Coast that crosses from one gore to the next meets at the same latitude on both. Coast that crosses
+  a cut meets at the same longitude. Either point is within 0.0005 degrees of the straight line that
+  was split there.
+
+Pages
+- Every strip has its own space on exactly one page, in order. The spaces are inside the margins and
+  don't overlap, and each has room for its strip at true size, with any tabs.
+- A tab below a cut is shorter than the part that's glued over it.
+
+Options
+- `--pole` at latitude 90 gives the same plan, and the same land, as no `--pole`.
+- `--shade` moves no strip and changes no coast.
+- `--tab` changes no gore's coast or land.
+
+Land
+- A coastline counts as closed just when its ends have the same latitude and longitude, give or take
+  whole turns. The step that works out the land ignores open ones.
+- The border of a strip's land never runs past the strip's edges or its cuts.
+- Which places end up colored as land is only tested.
 
 ## What's only tested
 
@@ -152,8 +158,8 @@ that each page is given to draw.
   coast, and that working them out comes to an end.
 - Which places are land, that a moved pole carries them along, and that colors match across seams
   and cuts.
-- The paper sizes, and all of the drawing, including that it draws each space with the pieces that
-  it's given.
+- The paper sizes, and all of the drawing: that the pages follow the plan, the labels, the shape of the
+  tabs, and that tabs are bare.
 
 Tests measure the finished SVG as if it were glued on the ball, with the pole in place and moved, and
 with gores whole and in parts. They check that points and whole segments land in their places with no
