@@ -44,3 +44,47 @@ README.md or NOTES.md allows each of these, but they could hurt a user. Each exi
 4. **A polar cap that's written as a box is sea.** `-60 -180`, `-60 180`, `-90 180`, `-90 -180`, `-60 -180`
    has no land with `--shade`, and no coast along 60 south. That -180 to 180 is a dot was settled before
    there was shading. Should such a segment get a message?
+
+## 2027-01-07, at f7f5dad
+
+This looked where the review above didn't. No new bug was found in any page, and just one wrong line
+number in a message. The code hasn't changed, so the bug and the four questions above still stand.
+
+### What was tried
+- About 3,300 shaded globes whose coastlines have 1,000 to 60,000 points, against a separate model of
+  the land. Over 500 were filled from the fine grid. They had spirals, tangles and rings that hug a
+  pole, with the new pole on the coast, opposite it or at the south pole. All agreed.
+- 1,500 runs without `--tab`, against the program as it was before tabs. All gave the same bytes.
+- A moved coast on a 3 m globe, measured between its points. It was never 0.07 mm out.
+- Five million points in a file with CR endings, input that comes a byte at a time or from a terminal,
+  pipes that don't block, closed streams, signals while reading and saving, and huge exponents.
+- Other ways to write the options, about 40 odd paths, and README.md's commands with a release build.
+- 360,000 gores, a million points on one gore, and 250,000 islands that touch the new pole. The slowest
+  took 95 seconds, and wrote 4 GB.
+- In Chromium, measuring long captions and footers for overlaps, and printing dots, 70,000 shaded
+  islands and a shaded million points to PDF.
+
+### Bug: a wrong line number in a file with CR endings
+It was seen only where the file has just one line that isn't blank, so it hardly matters. It's worth
+trying along with the bug above, though this one needs no mixed endings.
+
+    printf '\r\rbad\r' | tmp/main -d 100
+
+- **Right answer:** the mistake is on line 3, since NOTES.md says that a line may end in CR. The program
+  says so for `\n\nbad\n`.
+- **What it did:** it exited with 1, as it should, but said `line 1`.
+
+### For the owner to decide
+README.md allows both of these, but they could hurt a user.
+
+5. **Two maps that are put together with `cat` get a false coast between them.** Only a blank line ends
+   a coastline, and samples/earth.txt has none at its end.
+
+       printf '# My island\n-30 -120\n-30 -110\n-40 -115\n-30 -120\n' | cat samples/earth.txt - | tmp/main -d 100
+
+   This draws a line from Antarctica to the island, across gores 9 to 12, and exits with 0 and no
+   message. With `--shade`, Antarctica turns to sea, and the message about open coastlines points at
+   it. Should a coastline that closes, and then goes on after a comment line, get a message?
+6. **An ordinary globe can have labels of about 1 mm.** `samples/earth.txt -d 100 -n 72` has some of
+   1.1 mm, and exits with 0 and no message. More gores lie flatter, but once they're cut out,
+   only the labels give their order. Should the program say when a label is under 2 mm?
