@@ -576,3 +576,58 @@ test "a gore that fits the paper only without its tab is refused" with scenarios
     )
   })
 }
+
+const triangle = "0 0\n0 20\n20 20\n0 0\n"
+const my_island = "# My island\n-30 -120\n-30 -110\n-40 -115\n-30 -120\n"
+
+fn join_notice(line: Int) -> Text {
+  "gores: a coastline closes on line {line} and then goes on: is a blank line missing?\n"
+}
+
+// Returns the numbers of the gores that have coast, of twelve that are saved on two pages.
+fn saved_gores_with_coast() -> List<Int> {
+  pages = [1, 2].map(number => read_file("pages/page-{number}-of-2.svg") else "").join("")
+  var numbers = List<Int>()
+  for index, gore in gores_in(pages) {
+    if gore.contains(`class="coast"`) { numbers.push(index + 1) }
+  }
+
+  numbers
+}
+
+test "an island that's put after the sample Earth isn't joined to it" with scenarios {
+  with_tool(() => {
+    write_file("joined", concat([earth, my_island]))
+    write_file("apart", concat([earth, "\n", my_island]))
+    joined = run_command("joined -d 100")
+    is_same_globe = joined.stdout == run_command("apart -d 100").stdout
+    expect is_same_globe and joined.exit_code == 0 and joined.stderr == ""
+  })
+}
+
+test "maps with no blank line between them are joined, with a line that says so" with scenarios {
+  with_tool(() => {
+    result = run_command("-d 100 -o pages", input: "{triangle}{my_island}")
+    expect result == CommandResult { stderr: join_notice(4) }
+    expect saved_gores_with_coast() == [1, 9, 10, 11, 12]
+  })
+}
+
+test "a coastline has to leave its first point before it can come back" with scenarios {
+  with_tool(() => {
+    input = "5 5\n5 5\n6 6\n\n-70 0\n-70 120\n-70 240\n-70 360\n-70 360\n10 10\n20 20\n"
+    expect run_command("-d 100 --shade -o pages", input: input) == CommandResult {
+      stderr: "gores: open coastlines aren't shaded: 2, the first on line 1\n{join_notice(8)}",
+    }
+  })
+}
+
+test "two loops from one point are both land, without a word" with scenarios {
+  with_tool(() => {
+    loops = "0 0\n10 20\n-10 20\n0 0\n# The other loop.\n10 -20\n-10 -20\n0 0\n"
+    strips = saved_gores("-d 100 --shade", loops, page_count: 2)
+    ball = Ball { strips, count: 12, diameter: 100 }
+    expect color_near(ball, none, 0, 15) == land_color
+    expect color_near(ball, none, 0, -15) == land_color
+  })
+}
