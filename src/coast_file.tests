@@ -47,6 +47,16 @@ test "a coastline starts on the line of its first point" {
   expect parse_file(text).first_lines == [3, 9]
 }
 
+const samples = embed "../samples/"
+
+test "a sample keeps its coastlines to itself, whatever map comes before or after it" {
+  for (_, sample) in samples {
+    dot = [at(1000, 2000)]
+    expect parse(concat([sample, "1 2\n"])) == parse(sample) + [dot]
+    expect parse(concat(["1 2\n", sample])) == [dot] + parse(sample)
+  }
+}
+
 test "a comment needn't be UTF-8" {
   expect parse(concat(["1 2 # C", [0xF4], "te"])) == [[at(1000, 2000)]]
 }

@@ -1,5 +1,6 @@
 // These tests run the real main on a simulated machine.
 import server/scenarios { CommandResult, read_file, run_command, start_command, write_file }
+import ./map_text { SmallMaps, join_notice, join_notice_for, joined, open_notice_for, text_of }
 import ./measure {
   Ball, Mark, color_at, height_of, land_color, outline_of, sea_color, tabs_of, tipped,
 }
@@ -580,10 +581,6 @@ test "a gore that fits the paper only without its tab is refused" with scenarios
 const triangle = "0 0\n0 20\n20 20\n0 0\n"
 const my_island = "# My island\n-30 -120\n-30 -110\n-40 -115\n-30 -120\n"
 
-fn join_notice(line: Int) -> Text {
-  "gores: a coastline closes on line {line} and then goes on: is a blank line missing?\n"
-}
-
 // Returns the numbers of the gores that have coast, of twelve that are saved on two pages.
 fn saved_gores_with_coast() -> List<Int> {
   pages = [1, 2].map(number => read_file("pages/page-{number}-of-2.svg") else "").join("")
@@ -599,9 +596,9 @@ test "an island that's put after the sample Earth isn't joined to it" with scena
   with_tool(() => {
     write_file("joined", concat([earth, my_island]))
     write_file("apart", concat([earth, "\n", my_island]))
-    joined = run_command("joined -d 100")
-    is_same_globe = joined.stdout == run_command("apart -d 100").stdout
-    expect is_same_globe and joined.exit_code == 0 and joined.stderr == ""
+    result = run_command("joined -d 100")
+    is_same_globe = result.stdout == run_command("apart -d 100").stdout
+    expect is_same_globe and result.exit_code == 0 and result.stderr == ""
   })
 }
 
@@ -629,5 +626,21 @@ test "two loops from one point are both land, without a word" with scenarios {
     ball = Ball { strips, count: 12, diameter: 100 }
     expect color_near(ball, none, 0, 15) == land_color
     expect color_near(ball, none, 0, -15) == land_color
+  })
+}
+
+test "however maps are joined, the messages are those of a plain model" (
+  maps: SmallMaps,
+  shade: Bool,
+) with scenarios {
+  with_tool(() => {
+    lines = joined(maps)
+    var expected = if maps.is_empty() { copy blank_notice } else { "" }
+    if shade { expected.add(open_notice_for(lines)) }
+    expected.add(join_notice_for(lines))
+
+    result = run_command("-d 20 -n 3{if shade { " --shade" } else { "" }}", input: text_of(lines))
+    expect result.exit_code == 0
+    expect result.stderr == expected
   })
 }
