@@ -26,7 +26,7 @@ None.
 ## Other rules
 - `--pole` tips the map the shortest way, with no twist about the new axis, so latitude 90 is the usual place whatever longitude comes with it.
 - Gore 1 starts at longitude 0, and the gores run east.
-- Whether a coastline is closed is judged once its points are rounded to millidegrees. At a pole its ends need the same longitude too, so `90 0` doesn't close on `90 50`.
+- Whether a coastline is closed is judged once its points are rounded to millidegrees. At a pole its ends need the same longitude too, so `90 0` doesn't close on `90 50`. Leaving its first point, and coming back to it, are judged the same way.
 - A closed coastline that goes around the globe an even number of times encloses neither pole.
 - With `--shade`, the captions and the footer stay black. Only the label inside the outline changes color.
 - A segment from longitude -180 to 180 goes the short way like any other, so on one parallel it's a dot.

@@ -46,6 +46,21 @@ to -170 crosses the date line, and a line all the way around needs points in bet
 Input with no points makes a blank globe to draw on, and exits with 0. Once its pages are printed or
 saved, it writes `gores: no coastlines were given, so the globe is blank` to standard error.
 
+### Joining maps
+
+**Put a blank line between maps.** Without one, the last coastline of one map runs on into the first
+of the next, and the line between them is drawn as coast. samples/earth.txt ends with a blank line, so
+`cat samples/earth.txt mine.txt` is safe.
+
+If an open coastline leaves its first point and later comes back to it, give or take whole turns, it's
+still drawn as written. But once the pages are out, one line goes to standard error, with or without
+`--shade`, and the run exits with 0. It says where the first such coastline first comes back:
+
+    gores: a coastline closes on line 4 and then goes on: is a blank line missing?
+
+Only this kind of join is noticed. One that follows a river or a dot isn't, and nor is one that leaves
+the joined coastline closed.
+
 ## Land and sea
 
 `--shade` colors all of each strip, beneath its lines and its label: land `#e4dca8` and sea `#e6f3fb`.

@@ -859,3 +859,4 @@
 -74 -20
 -71.2 -11
 -70 0
+

@@ -46,14 +46,19 @@ pub fn parse_point(text: Str) -> Point {
   Point { latitude, longitude }
 }
 
-// The coastlines of a text, and the line number of each one's first point.
-pub data CoastFile { coastlines: List<Coastline>, first_lines: List<Int> }
+// The coastlines of a text, and the line number of each of their points, in order.
+pub type CoastFile { pub readonly coastlines: List<Coastline>, point_lines: List<Int> }
+
+// Returns the line number of a coastline's point. Both are given by their indexes.
+pub fn CoastFile.line_of(self, coastline: Int, point: Int) -> Int {
+  @point_lines[@coastlines[..coastline].sum(earlier => earlier.size) + point]
+}
 
 // Collects coastlines a line at a time.
 pub type Parser {
   finished: List<Coastline> = [],
   current: Coastline = [],
-  first_lines: List<Int> = [],
+  point_lines: List<Int> = [],
   line_count: Int = 0,
 }
 
@@ -83,7 +88,7 @@ fn Parser.add_line(edit self, line: [u8]) {
     fail BadLine { number: @line_count, problem }
   }
 
-  if @current.is_empty() { @first_lines.push(@line_count) }
+  @point_lines.push(@line_count)
   @current.push(point)
 }
 
@@ -93,5 +98,5 @@ fn Parser.end_coastline(edit self) {
 
 pub fn Parser.finish(take self) -> CoastFile {
   @end_coastline()
-  CoastFile { coastlines: take @finished, first_lines: take @first_lines }
+  CoastFile { coastlines: take @finished, point_lines: take @point_lines }
 }

@@ -39,12 +39,13 @@ test "a blank line ends a coastline, and a comment doesn't" {
   expect parse("").is_empty()
 }
 
-test "a coastline starts on the line of its first point" {
+test "each point keeps its line" {
   text = "# Two shores\n\n1 2\n# a cape\n3 4\n\n\n# An islet\n5 6\n".replace(
     "\n",
     each(LineEnding.all).text,
   )
-  expect parse_file(text).first_lines == [3, 9]
+  file = parse_file(text)
+  expect [file.line_of(0, 0), file.line_of(0, 1), file.line_of(1, 0)] == [3, 5, 9]
 }
 
 const samples = embed "../samples/"

@@ -4,6 +4,7 @@ import io
 import system
 import ./coast_file { BadLine, CoastFile }
 import ./gores
+import ./joins
 import ./land
 import ./layout { Layout, Paper }
 import ./lengths { Length, TabLength, in_millimeters }
@@ -134,8 +135,20 @@ fn write_pages(booklet: Booklet, out: Path?) {
 fn report_open_coastlines(file: CoastFile) {
   first = file.coastlines.find_where(coastline => not land.is_closed(coastline)) else return
   count = file.coastlines.count(coastline => not land.is_closed(coastline))
-  line = file.first_lines[first]
+  line = file.line_of(first, 0)
   io.print_error("gores: open coastlines aren't shaded: {count}, the first on line {line}")
+}
+
+// The line that goes on from there may be meant, so it's still drawn.
+fn report_early_close(file: CoastFile) {
+  for index, coastline in file.coastlines {
+    point = joins.find_early_close(coastline) else continue
+    line = file.line_of(index, point)
+    io.print_error(
+      "gores: a coastline closes on line {line} and then goes on: is a blank line missing?"
+    )
+    return
+  }
 }
 
 fn run(options: Options) {
@@ -152,6 +165,7 @@ fn run(options: Options) {
   }
 
   if options.shade { report_open_coastlines(file) }
+  report_early_close(file)
 }
 
 fn main() -> u8 {

@@ -1,6 +1,8 @@
 // These tests run the real main on a simulated machine.
 import server/scenarios { CommandResult, read_file, run_command, start_command, write_file }
-import ./map_text { SmallMaps, join_notice, join_notice_for, joined, open_notice_for, text_of }
+import ./map_text {
+  Line, SmallMaps, join_notice, join_notice_for, joined, open_notice_for, text_of,
+}
 import ./measure {
   Ball, Mark, color_at, height_of, land_color, outline_of, sea_color, tabs_of, tipped,
 }
@@ -161,12 +163,15 @@ test "a blank globe is saved with one line that says so" with scenarios {
 test "a globe is called blank just when no coast is drawn on it" (lines: [Point?], pole: Point?)
     with scenarios {
   with_tool(() => {
-    input = lines.map(line => if line is some(place) { "{Pole { place }}" } else { "" }).join("\n")
+    map = lines.map(line => if line is some(place) { Line.point(place) } else { Line.blank })
+    input = map.map(line => line.text()).join("\n")
     option = if pole is some(place) { " --pole {Pole { place }}" } else { "" }
     result = run_command("-d 20 -n 3{option}", input: input)
     expect result.exit_code == 0
-    expect result.stderr == if result.stdout.contains(`class="coast"`) { "" } else { blank_notice }
-    expect (result.stderr == "") == lines.any(line => line != none)
+
+    has_coast = result.stdout.contains(`class="coast"`)
+    expect result.stderr == if has_coast { join_notice_for(map) } else { blank_notice }
+    expect has_coast == lines.any(line => line != none)
   })
 }
 
