@@ -649,3 +649,27 @@ test "however maps are joined, the messages are those of a plain model" (
     expect result.stderr == expected
   })
 }
+
+test "CRs beside an LF don't break a coastline that has bare CRs too" with scenarios {
+  with_tool(() => {
+    input = each("0 0\r0 20\r\r\n20 20\r0 0\n", "0 0\n\r0 20\r20 20\n\r0 0\n\r")
+    strips = saved_gores("-d 100 --shade", input, page_count: 2)
+    expect color_near(Ball { strips, count: 12, diameter: 100 }, none, 5, 15) == land_color
+    expect strips == saved_gores("-d 100 --shade", triangle, page_count: 2)
+  })
+}
+
+test "a line of just a space ends a coastline, even between a CR and a CR LF" with scenarios {
+  with_tool(() => {
+    strips = saved_gores("-d 100", "0 0\n0 20\r \r\n20 20\n", page_count: 2)
+    expect strips == saved_gores("-d 100", "0 0\n0 20\n\n20 20\n", page_count: 2)
+  })
+}
+
+test "a mistake among CRs is put on its own line, and nothing is saved" with scenarios {
+  with_tool(() => {
+    expect run_command("-d 100 -o pages", input: each("\r\rbad\r", "0 0\n\r0 20\rbad\n"))
+      == refused(1, "line 3: expected a latitude and a longitude, such as 51.5 -0.12")
+    expect read_file("pages/page-1-of-2.svg") == none
+  })
+}
