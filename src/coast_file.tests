@@ -1,3 +1,4 @@
+import ./map_text { with_lf_endings }
 import ./points { Degrees }
 
 fn parse(text: [u8]) -> List<Coastline> { parse_file(text).coastlines }
@@ -116,6 +117,24 @@ test "no point or break is lost, whatever the line endings and comments" (
   expect parse("{text}{ending.text}land") fails BadLine {
     number: lines.size + 1,
     problem: :not_two_numbers,
+  }
+}
+
+type Reading = accepted(CoastFile) | refused(BadLine)
+
+fn reading_of(text: Str) -> Reading {
+  file = parse_file(text) catch line { return :refused(line) }
+  :accepted(file)
+}
+
+// Two points on one line are a mistake, so this has those too.
+test "every short text is read just as it is with each ending written as one LF" {
+  var texts: List<Text> = [""]
+  for _ in 0..6 {
+    texts = texts.flat_map(text => ["\r", "\n", " ", "#", "1 2"].map(piece => "{text}{piece}"))
+    for text in texts {
+      expect (text, reading_of(text)) == (text, reading_of(with_lf_endings(text)))
+    }
   }
 }
 

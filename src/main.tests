@@ -1,7 +1,7 @@
 // These tests run the real main on a simulated machine.
 import server/scenarios { CommandResult, read_file, run_command, start_command, write_file }
 import ./map_text {
-  Line, SmallMaps, join_notice, join_notice_for, joined, open_notice_for, text_of,
+  Line, SmallMaps, join_notice, join_notice_for, joined, open_notice_for, text_of, with_lf_endings,
 }
 import ./measure {
   Ball, Mark, color_at, height_of, land_color, outline_of, sea_color, tabs_of, tipped,
@@ -671,5 +671,34 @@ test "a mistake among CRs is put on its own line, and nothing is saved" with sce
     expect run_command("-d 100 -o pages", input: each("\r\rbad\r", "0 0\n\r0 20\rbad\n"))
       == refused(1, "line 3: expected a latitude and a longitude, such as 51.5 -0.12")
     expect read_file("pages/page-1-of-2.svg") == none
+  })
+}
+
+table Stray   | text: Str {
+  cr          | "\r"
+  cr_cr_lf    | "\r\r\n"
+  lf          | "\n"
+  lf_cr       | "\n\r"
+  cr_space_cr | "\r \r"
+}
+
+type Strays = List<Stray> where 1 <= it.size <= 8
+
+test "however line endings are mixed, the pages and messages are as with LFs" (
+  maps: SmallMaps,
+  opening: List<Stray>,
+  endings: Strays,
+  has_byte_order_mark: Bool,
+  has_mistake: Bool,
+) with scenarios {
+  with_tool(() => {
+    var input = if has_byte_order_mark { copy "\u{FEFF}" } else { "" }
+    for stray in opening { input.add(stray.text) }
+    for at, line in joined(maps) { input.add("{line.text()}{endings[at % endings.size].text}") }
+    if has_mistake { input.add("bad\r") }
+
+    mixed = run_command("-d 20 -n 3 --shade", input: input)
+    expect mixed.exit_code == if has_mistake { 1 } else { 0 }
+    expect mixed == run_command("-d 20 -n 3 --shade", input: with_lf_endings(input))
   })
 }

@@ -89,3 +89,13 @@ pub fn join_notice_for(lines: [Line]) -> Text {
 
   ""
 }
+
+// Writes each line ending as one LF. Any CRs beside an LF count with it as one ending.
+pub fn with_lf_endings(text: Str) -> Text {
+  var plain = copy text
+  while plain.contains("\r\n") or plain.contains("\n\r") {
+    plain = plain.replace("\r\n", "\n").replace("\n\r", "\n")
+  }
+
+  plain.replace("\r", "\n")
+}
