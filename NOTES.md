@@ -22,6 +22,8 @@ None.
     It moves and resizes nothing, and without it nothing is colored.
 12. Tabs neither add to the map nor take from it. They're bare paper, and the finished globe has the
     same size, coast and colors with them as without.
+13. However line endings are mixed, a file gives the same pages and messages as with each ending
+    written as one LF.
 
 ## Other rules
 - `--pole` tips the map the shortest way, with no twist about the new axis, so latitude 90 is the usual place whatever longitude comes with it.

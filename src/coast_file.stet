@@ -64,14 +64,12 @@ pub type Parser {
 
 pub fn Parser.new() -> Parser { Parser {} }
 
-// Takes the text up to an LF. A CR within it ends a line too, but CRs that are only beside the LF
-// are part of that one line ending.
+// Takes the text up to the next LF, or the end of the file. CRs beside an LF are part of that one
+// line ending, and any other CR ends a line. Those at the end of the file make no difference.
 pub fn Parser.add_lines(edit self, text: [u8]) {
-  if text.trim().has('\r') {
-    for line in text.split('\r') { @add_line(line) }
-  } else {
-    @add_line(text)
-  }
+  follows_lf = @line_count > 0
+  lines = if follows_lf { text.trim_chars("\r") } else { text.trim_end_chars("\r") }
+  for line in lines.split('\r') { @add_line(line) }
 }
 
 fn Parser.add_line(edit self, line: [u8]) {
