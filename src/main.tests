@@ -702,3 +702,37 @@ test "however line endings are mixed, the pages and messages are as with LFs" (
     expect mixed == run_command("-d 20 -n 3 --shade", input: with_lf_endings(input))
   })
 }
+
+fn older_notice(count: Int, first: Str) -> Text {
+  "gores: older pages are still in the folder: {count}, such as {first}\n"
+}
+
+test "a globe that's saved again with tabs says that the first one is still there" with scenarios {
+  with_tool(() => {
+    for _ in 0..2 {
+      expect run_command("earth -d 100 -o pages") == CommandResult {}
+    }
+
+    expect run_command("earth -d 100 -o pages --tab 10")
+      == CommandResult { stderr: older_notice(2, "page-1-of-2.svg") }
+  })
+}
+
+test "older pages are counted by their names, and no other file is touched" with scenarios {
+  with_tool(() => {
+    older = ["page-1-of-3.svg", "page-3-of-3.svg", "page-07-of-12.svg"]
+    mine = ["page-1.svg", "page-1-of-3.svg.bak"]
+    write_file("pages/page-1-of-2.svg", "old")
+    for name in older { write_file("pages/{name}", "old") }
+    for name in mine { write_file("pages/{name}", "mine") }
+
+    expect run_command("-d 100 -o pages", input: "0 0\n0 20\n")
+      == CommandResult { stderr: older_notice(3, "page-07-of-12.svg") }
+    for number in 1..=2 {
+      expect gores_in(read_file("pages/page-{number}-of-2.svg") else "").size == 6
+    }
+
+    for name in older { expect read_file("pages/{name}") == "old" }
+    for name in mine { expect read_file("pages/{name}") == "mine" }
+  })
+}
