@@ -1,4 +1,6 @@
 // These tests run the real main on a simulated machine.
+import file_details
+import io
 import server/scenarios { CommandResult, read_file, run_command, start_command, write_file }
 import ./map_text {
   Line, SmallMaps, join_notice, join_notice_for, joined, open_notice_for, text_of, with_lf_endings,
@@ -734,5 +736,82 @@ test "older pages are counted by their names, and no other file is touched" with
 
     for name in older { expect read_file("pages/{name}") == "old" }
     for name in mine { expect read_file("pages/{name}") == "mine" }
+  })
+}
+
+table PageNumber | digits: Str {
+  one            | "1"
+  two            | "2"
+  ten            | "10"
+  zero           | "0"
+  padded         | "01"
+  huge           | "99999999999999999999"
+}
+
+// N and M stand for numbers. Only the first of these is a page's name.
+table NameForm | pattern: Str {
+  page         | "page-N-of-M.svg"
+  capital      | "Page-N-of-M.svg"
+  hidden       | ".page-N-of-M.svg"
+  backup       | "page-N-of-M.svg.bak"
+  doubled      | "page-N-of-M.svg.svg"
+  no_extension | "page-N-of-M"
+  no_number    | "page--of-M.svg"
+  no_count     | "page-N-of-.svg"
+  signed       | "page-+N-of-M.svg"
+  lettered     | "page-N-of-Mb.svg"
+  not_ascii    | "page-N٣-of-M.svg"
+  three_parts  | "page-N-of-M-of-M.svg"
+}
+
+data FileName { number: PageNumber, count: PageNumber, other_form: NameForm? }
+
+test "whatever is in the folder stays, and each page that wasn't replaced is counted" (
+  files: List<FileName>,
+  is_two_pages: Bool,
+) with scenarios {
+  with_tool(() => {
+    written = if is_two_pages {
+      ["page-1-of-2.svg", "page-2-of-2.svg"].list()
+    } else {
+      ["page-1-of-1.svg"].list()
+    }
+
+    var kept = List<Text>(), older = List<Text>()
+    for file in files {
+      form = file.other_form else NameForm.page
+      name = form.pattern.replace("N", file.number.digits).replace("M", file.count.digits)
+      write_file("pages/{name}", "old")
+      if written.has(name) { continue }
+
+      kept.push(name)
+      if form == :page { older.push_unique(name) }
+    }
+
+    stderr = if older.min() is some(first) { older_notice(older.size, first) } else { "" }
+    options = if is_two_pages { "-d 100" } else { "-d 20 -n 3" }
+    expect run_command("{options} -o pages", input: "0 0\n") == CommandResult { stderr }
+    for name in kept { expect read_file("pages/{name}") == "old" }
+    for name in written {
+      expect (read_file("pages/{name}") else "").starts_with("<svg ")
+    }
+  })
+}
+
+test "a folder or a broken link with a page's name is counted too" with scenarios {
+  with_tool(() => {
+    write_file("pages/page-2-of-3.svg/page-1-of-3.svg", "old")
+    file_details.make_symlink("gone", "pages/page-3-of-3.svg")
+    expect run_command("coast -d 100 -o pages")
+      == CommandResult { stderr: older_notice(2, "page-2-of-3.svg") }
+  })
+}
+
+test "a folder that can be written but not listed is saved to without a word" with scenarios {
+  with_tool(() => {
+    write_file("pages/page-1-of-3.svg", "old")
+    file_details.chmod("pages", 0o300)
+    expect io.list_names("pages") fails io.Error { reason: :denied, .. }
+    expect saved_gores("coast -d 100", "", page_count: 2).size == 12
   })
 }
