@@ -43,5 +43,6 @@ None.
 - A tab's length is rounded to a micrometer, as the diameter is, before it's checked against 1 and 20 mm.
 - The east tab ends level with its part's cuts, and the tab below is only as wide as the gore, so there's a notch between the two.
 - A label stands upright, on its strip's center line, in a clear spot near the middle. Spots are a 24th of the strip apart. To get clear of coast it may shrink to 2 mm, or by a fifth if the strip has no room for 2 mm. Failing that, it goes over the coast.
-- `--out` makes its folder and replaces pages of the same name. It removes nothing, so pages from a run with another page count stay.
+- `--out` makes its folder and replaces pages of the same name.
+- Older pages go by name alone, so a folder or a link counts too. Folders below aren't searched.
 - A run of `--out` that's killed leaves no half-written page, but may leave a hidden temporary file in the folder.

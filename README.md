@@ -26,6 +26,14 @@ It exits with 1 for a mistake in the coastlines, 2 for a wrong option, a gore th
 paper (counting its tab) or a file that can't be read, and 3 if the pages can't be written. A closed
 pipe, as with `| head`, ends it quietly with 141.
 
+`--out` removes nothing, so the pages of an earlier globe with another page count stay in the folder.
+If anything there is named `page-`, digits, `-of-`, digits, `.svg` and this run didn't write it, the run
+still exits with 0, but writes the count and the first such name in byte order to standard error:
+
+    gores: older pages are still in the folder: 2, such as page-1-of-2.svg
+
+It says nothing if the folder can be written but not listed.
+
 ## Coastlines
 
     # An island. Repeat the first point to close it.

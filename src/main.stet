@@ -115,6 +115,13 @@ fn page_file_name(page: Int, page_count: Int) -> Text {
   "page-{(page + 1).zero_pad("{page_count}".size)}-of-{page_count}.svg"
 }
 
+// Whether a name has the form of a page's, with any digits for its two numbers.
+fn is_page_file_name(name: Str) -> Bool {
+  numbers = name.strip_prefix("page-")?.strip_suffix(".svg") else return false
+  (page, some(count)) = numbers.cut_text("-of-") else return false
+  [page, count].all(number => not number.is_empty() and number.bytes.all(byte => byte.is_digit()))
+}
+
 fn write_pages(booklet: Booklet, out: Path?) {
   page_count = booklet.layout.page_count()
   folder = out else {
@@ -151,6 +158,15 @@ fn report_early_close(file: CoastFile) {
   }
 }
 
+fn report_older_pages(folder: Path, page_count: Int) {
+  // The pages are saved by now, so it's no failure if the folder can't be listed.
+  names = io.list_names(folder) catch _ { return }
+  written = Set.of(List.filled_by(page_count, page => page_file_name(page, page_count)))
+  older = names.filter(name => is_page_file_name(name) and not written.has(name))
+  first = older.min() else return
+  io.print_error("gores: older pages are still in the folder: {older.size}, such as {first}")
+}
+
 fn run(options: Options) {
   plan = plan_layout(options)
   file = read_coastlines(options.file?.path())
@@ -166,6 +182,9 @@ fn run(options: Options) {
 
   if options.shade { report_open_coastlines(file) }
   report_early_close(file)
+  if options.out is some(folder) {
+    report_older_pages(folder.path(), booklet.layout.page_count())
+  }
 }
 
 fn main() -> u8 {

@@ -281,7 +281,8 @@ test "the saved pages have every part once, and each sets its own paper size" wi
 test "--out replaces pages of the same name, and removes nothing" with scenarios {
   with_tool(() => {
     for name in ["page-1-of-2.svg", "page-3-of-3.svg"] { write_file(name, "earlier") }
-    expect run_command("coast -d 100 --out .") == CommandResult {}
+    expect run_command("coast -d 100 --out .")
+      == CommandResult { stderr: older_notice(1, "page-3-of-3.svg") }
     expect (read_file("page-1-of-2.svg") else "").starts_with("<svg ")
     expect read_file("page-3-of-3.svg") == "earlier" and read_file("coast") == coast
   })
