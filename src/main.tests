@@ -3,7 +3,8 @@ import file_details
 import io
 import server/scenarios { CommandResult, read_file, run_command, start_command, write_file }
 import ./map_text {
-  Line, SmallMaps, join_notice, join_notice_for, joined, open_notice_for, text_of, with_lf_endings,
+  Line, SmallMaps, join_notice, join_notice_for, joined, open_notice_for, repeat_notice, text_of,
+  with_lf_endings,
 }
 import ./measure {
   Ball, Mark, color_at, height_of, land_color, outline_of, sea_color, tabs_of, tipped,
@@ -589,11 +590,15 @@ test "a gore that fits the paper only without its tab is refused" with scenarios
 const triangle = "0 0\n0 20\n20 20\n0 0\n"
 const my_island = "# My island\n-30 -120\n-30 -110\n-40 -115\n-30 -120\n"
 
-// Returns the numbers of the gores that have coast, of twelve that are saved on two pages.
+fn gores_of_two_saved_pages() -> List<Text> {
+  pages = [1, 2].map(number => read_file("pages/page-{number}-of-2.svg") else "")
+  pages.flat_map(page => gores_in(page).map(gore => copy gore))
+}
+
+// Returns the numbers of the saved gores that have coast.
 fn saved_gores_with_coast() -> List<Int> {
-  pages = [1, 2].map(number => read_file("pages/page-{number}-of-2.svg") else "").join("")
   var numbers = List<Int>()
-  for index, gore in gores_in(pages) {
+  for index, gore in gores_of_two_saved_pages() {
     if gore.contains(`class="coast"`) { numbers.push(index + 1) }
   }
 
@@ -815,4 +820,31 @@ test "a folder that can be written but not listed is saved to without a word" wi
     expect io.list_names("pages") fails io.Error { reason: :denied, .. }
     expect saved_gores("coast -d 100", "", page_count: 2).size == 12
   })
+}
+
+test "the sample Earth given twice is all sea, with a line that says why" with scenarios {
+  with_tool(() => {
+    write_file("twice", concat([earth, earth]))
+    text = earth.utf8_lossy()
+    count = text.count("\n\n") - 1  // A blank line follows the heading, and each coastline.
+    expect run_command("twice -d 100 --shade -o pages")
+      == CommandResult { stderr: repeat_notice(count, text.count("\n") + 5) }
+    expect run_command("twice -d 100 -o plain") == CommandResult {}
+    expect_saved_sea(60, 100)
+  })
+}
+
+test "a repeated island is counted once it's rounded, and a repeated dot isn't" with scenarios {
+  with_tool(() => {
+    again = "# The same island.\n0 0\n0 20.0001\n20 20\n0 0\n"
+    input = "{triangle}\n19.6 -155.5\n\n19.6 -155.5\n\n{again}"
+    expect run_command("-d 100 --shade -o pages", input: input)
+      == CommandResult { stderr: repeat_notice(1, 11) }
+    expect_saved_sea(5, 15)
+  })
+}
+
+fn expect_saved_sea(latitude: Int, longitude: Int) {
+  ball = Ball { strips: gores_of_two_saved_pages(), count: 12, diameter: 100 }
+  expect color_near(ball, none, latitude, longitude) == sea_color
 }

@@ -99,3 +99,7 @@ pub fn with_lf_endings(text: Str) -> Text {
 
   plain.replace("\r", "\n")
 }
+
+pub fn repeat_notice(count: Int, line: Int) -> Text {
+  "gores: repeated coastlines swap land and sea: {count}, the first on line {line}\n"
+}
