@@ -3,8 +3,8 @@ import file_details
 import io
 import server/scenarios { CommandResult, read_file, run_command, start_command, write_file }
 import ./map_text {
-  Line, SmallMaps, join_notice, join_notice_for, joined, open_notice_for, repeat_notice, text_of,
-  with_lf_endings,
+  Line, SmallMaps, join_notice, join_notice_for, joined, open_notice_for, repeat_notice,
+  repeat_notice_for, text_of, with_lf_endings,
 }
 import ./measure {
   Ball, Mark, color_at, height_of, land_color, outline_of, sea_color, tabs_of, tipped,
@@ -645,14 +645,24 @@ test "two loops from one point are both land, without a word" with scenarios {
 test "however maps are joined, the messages are those of a plain model" (
   maps: SmallMaps,
   shade: Bool,
+  has_older_page: Bool,
 ) with scenarios {
   with_tool(() => {
     lines = joined(maps)
     var expected = if maps.is_empty() { copy blank_notice } else { "" }
     if shade { expected.add(open_notice_for(lines)) }
     expected.add(join_notice_for(lines))
+    if has_older_page { expected.add(older_notice(1, "page-2-of-2.svg")) }
+    if shade { expected.add(repeat_notice_for(lines)) }
 
-    result = run_command("-d 20 -n 3{if shade { " --shade" } else { "" }}", input: text_of(lines))
+    var options = "-d 20 -n 3"
+    if shade { options.add(" --shade") }
+    if has_older_page {
+      write_file("pages/page-2-of-2.svg", "old")
+      options.add(" -o pages")
+    }
+
+    result = run_command(options, input: text_of(lines))
     expect result.exit_code == 0
     expect result.stderr == expected
   })
@@ -847,4 +857,24 @@ test "a repeated island is counted once it's rounded, and a repeated dot isn't" 
 fn expect_saved_sea(latitude: Int, longitude: Int) {
   ball = Ball { strips: gores_of_two_saved_pages(), count: 12, diameter: 100 }
   expect color_near(ball, none, latitude, longitude) == sea_color
+}
+
+test "the messages come in order, and only once every page is out" with scenarios {
+  with_tool(() => {
+    input = "{triangle}\n{triangle}\n{triangle}{my_island}"
+    write_file("pages/page-1-of-1.svg", "old")
+    stderr = [
+      "gores: open coastlines aren't shaded: 1, the first on line 11\n",
+      join_notice(14),
+      older_notice(1, "page-1-of-1.svg"),
+      repeat_notice(1, 6),
+    ].join("")
+    expect run_command("-d 100 --shade -o pages", input: input) == CommandResult { stderr }
+
+    // A folder is in the way of the last of three pages.
+    write_file("pages/page-3-of-3.svg/mine", "mine")
+    unsaved = run_command("-d 100 --tab 10 --shade -o pages", input: input)
+    expect unsaved.exit_code == 3 and unsaved.stderr.count("\n") == 1
+    expect unsaved.stderr.starts_with("gores: the output is incomplete: ")
+  })
 }

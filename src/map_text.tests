@@ -24,19 +24,37 @@ fn Stop.point(self) -> Point {
 
 type Stops = List<Stop> where it.size <= 4
 type Gap = nothing | comment | blank
-pub data SmallMap { first: Stop, rest: Stops, is_closed: Bool, gap_after: Gap }
+type Likeness = same | backward | a_turn_on
+type Copies = List<Likeness> where it.size <= 2
+pub data SmallMap { first: Stop, rest: Stops, is_closed: Bool, gap_after: Gap, copies: Copies }
 pub type SmallMaps = List<SmallMap> where it.size <= 5
 
+fn SmallMap.lines(self, likeness: Likeness) -> List<Line> {
+  var stops: List<Stop> = [@first]
+  stops.extend(@rest)
+  if @is_closed { stops.push(@first) }
+  if likeness == :backward { stops.reverse() }
+
+  east = if likeness == :a_turn_on { 360_000 } else { 0 }
+  stops.map(stop => Line.point(Point { ..stop.point(), longitude: stop.point().longitude + east }))
+}
+
+// Returns the maps one after another, and then their copies.
 pub fn joined(maps: [SmallMap]) -> List<Line> {
   var lines = List<Line>()
   for map in maps {
-    lines.push(:point(map.first.point()))
-    for stop in map.rest { lines.push(:point(stop.point())) }
-    if map.is_closed { lines.push(:point(map.first.point())) }
+    lines.append(map.lines(:same))
     match map.gap_after {
       :nothing => {}
       :comment => lines.push(:comment)
       :blank => lines.push(:blank)
+    }
+  }
+
+  for map in reverse maps {
+    for likeness in map.copies {
+      lines.push(:blank)
+      lines.append(map.lines(likeness))
     }
   }
 
@@ -102,4 +120,15 @@ pub fn with_lf_endings(text: Str) -> Text {
 
 pub fn repeat_notice(count: Int, line: Int) -> Text {
   "gores: repeated coastlines swap land and sea: {count}, the first on line {line}\n"
+}
+
+pub fn repeat_notice_for(lines: [Line]) -> Text {
+  rings = coastlines_in(lines).filter(coastline => coastline.size > 1 and not is_open(coastline))
+  points = rings.map(ring => ring.map(entry => entry.point))
+  var repeats = List<Int>()
+  for at, ring in rings {
+    if points[..at].has(points[at]) { repeats.push(ring[0].line) }
+  }
+
+  if repeats.is_empty() { "" } else { repeat_notice(repeats.size, repeats[0]) }
 }
