@@ -24,11 +24,14 @@ None.
     same size, coast and colors with them as without.
 13. However line endings are mixed, a file gives the same pages and messages as with each ending
     written as one LF.
+14. No message changes a page.
 
 ## Other rules
 - `--pole` tips the map the shortest way, with no twist about the new axis, so latitude 90 is the usual place whatever longitude comes with it.
 - Gore 1 starts at longitude 0, and the gores run east.
 - Whether a coastline is closed is judged once its points are rounded to millidegrees. At a pole its ends need the same longitude too, so `90 0` doesn't close on `90 50`. Leaving its first point, and coming back to it, are judged the same way.
+- Each copy of a coastline after the first counts as a repeat, so three copies are two repeats, though their inside is land again. One point that's written twice is a closed coastline of two points, so its copy counts too.
+- Once the pages are out, messages come in this order: a blank globe, open coastlines, a coastline that closes and goes on, older pages, repeats. A run that fails gives only its error.
 - A closed coastline that goes around the globe an even number of times encloses neither pole.
 - With `--shade`, the captions and the footer stay black. Only the label inside the outline changes color.
 - A segment from longitude -180 to 180 goes the short way like any other, so on one parallel it's a dot.

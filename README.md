@@ -92,6 +92,16 @@ the line of the first one's first point:
 
     gores: open coastlines aren't shaded: 2, the first on line 4
 
+**An island that's given twice is sea too,** as when two joined maps share it. So `--shade` counts the
+closed coastlines of more than one point that repeat an earlier one, with the same latitudes and
+longitudes, once rounded, in the same order. It gives their count, and the line of the first repeat's
+first point, in the same way:
+
+    gores: repeated coastlines swap land and sea: 1, the first on line 11
+
+A copy that's written any other way, such as backward or a whole turn on, isn't noticed, though it
+swaps land and sea just the same.
+
 On a strip with very detailed coast, from about 20,000 points, the land is filled in cells of 0.1 mm,
 so that a browser can still open the page. Their edges are hidden under the coast and the outline.
 

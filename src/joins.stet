@@ -1,6 +1,6 @@
 // Finds the mistakes that come of joining maps, and that would spoil a globe without a word.
 import ./land { is_closed }
-import ./points { Point, is_same_place }
+import ./points { Coastline, Point, is_same_place }
 
 spec fn has_come_back(coastline: [Point], at: Int) -> Bool {
   0 <= at < coastline.size
@@ -24,4 +24,33 @@ pub fn find_early_close(coastline: [Point]) -> Int? {
   }
 
   none
+}
+
+spec fn is_repeat(coastlines: [Coastline], at: Int) -> Bool {
+  0 <= at < coastlines.size
+    and coastlines[at].size > 1
+    and is_same_place(coastlines[at][0], coastlines[at][coastlines[at].size - 1])
+    and any earlier in 0..at { coastlines[earlier] == coastlines[at] }
+}
+
+// Returns the indexes of the closed coastlines, other than dots, that are the same as an earlier
+// one.
+pub fn find_repeats(coastlines: [Coastline]) -> List<Int> {
+  claim every at: Int { result.has(at) == is_repeat(coastlines, at) }
+  claim every next in 1..result.size { result[next - 1] < result[next] }
+
+  var seen = Set<Coastline>(), repeats = List<Int>()
+  for at, coastline in coastlines {
+    invariant every index: Int {
+      repeats.has(index) == (index < at and is_repeat(coastlines, index))
+    }
+
+    invariant every ring: Coastline {
+      seen.has(ring) == (ring.size > 1 and is_closed(ring) and coastlines[..at].has(ring))
+    }
+
+    if coastline.size > 1 and is_closed(coastline) and not seen.add(coastline) { repeats.push(at) }
+  }
+
+  repeats
 }

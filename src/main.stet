@@ -167,6 +167,15 @@ fn report_older_pages(folder: Path, page_count: Int) {
   io.print_error("gores: older pages are still in the folder: {older.size}, such as {first}")
 }
 
+fn report_repeats(file: CoastFile) {
+  repeats = joins.find_repeats(file.coastlines)
+  first = repeats.first() else return
+  line = file.line_of(first, 0)
+  io.print_error(
+    "gores: repeated coastlines swap land and sea: {repeats.size}, the first on line {line}"
+  )
+}
+
 fn run(options: Options) {
   plan = plan_layout(options)
   file = read_coastlines(options.file?.path())
@@ -185,6 +194,8 @@ fn run(options: Options) {
   if options.out is some(folder) {
     report_older_pages(folder.path(), booklet.layout.page_count())
   }
+
+  if options.shade { report_repeats(file) }
 }
 
 fn main() -> u8 {

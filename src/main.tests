@@ -686,7 +686,8 @@ test "a line of just a space ends a coastline, even between a CR and a CR LF" wi
 
 test "a mistake among CRs is put on its own line, and nothing is saved" with scenarios {
   with_tool(() => {
-    expect run_command("-d 100 -o pages", input: each("\r\rbad\r", "0 0\n\r0 20\rbad\n"))
+    input = each("\r\rbad\r", "0 0\n\r0 20\rbad\n", "0 0\r\r\n\r \rbad\r")
+    expect run_command("-d 100 -o pages", input: input)
       == refused(1, "line 3: expected a latitude and a longitude, such as 51.5 -0.12")
     expect read_file("pages/page-1-of-2.svg") == none
   })
@@ -835,10 +836,10 @@ test "a folder that can be written but not listed is saved to without a word" wi
 test "the sample Earth given twice is all sea, with a line that says why" with scenarios {
   with_tool(() => {
     write_file("twice", concat([earth, earth]))
-    text = earth.utf8_lossy()
-    count = text.count("\n\n") - 1  // A blank line follows the heading, and each coastline.
+
+    // Four of the sample's 40 coastlines are dots, and it has 862 lines.
     expect run_command("twice -d 100 --shade -o pages")
-      == CommandResult { stderr: repeat_notice(count, text.count("\n") + 5) }
+      == CommandResult { stderr: repeat_notice(36, 867) }
     expect run_command("twice -d 100 -o plain") == CommandResult {}
     expect_saved_sea(60, 100)
   })
