@@ -34,6 +34,24 @@ grep -E 'class="(coast|land)"' shaded.svg > map
 grep -E 'class="(coast|land)"' tabbed.svg | cmp - map
 [ "$(count 'class="tab"' < tabbed.svg)" = 12 ]
 
+# A second copy of the ring is noticed, and so is a point that comes after the ring has closed.
+{ cat ring; echo; cat ring; echo; cat ring; echo '1 2'; } |
+  "$PROGRAM" --diameter 100 --shade 2> messages > /dev/null
+cmp - messages <<END
+gores: open coastlines aren't shaded: 1, the first on line 2000005
+gores: a coastline closes on line 3000005 and then goes on: is a blank line missing?
+gores: repeated coastlines swap land and sea: 1, the first on line 1000003
+END
+
+# Repeats are found among many islands without comparing every pair. These lines end in bare CRs.
+awk 'BEGIN {
+  for (i = 0; i < 250000; i++) {
+    east = i % 200000 / 1000
+    printf "0 %.3f\r0.1 %.3f\r0 %.3f\r0 %.3f\r\r", east, east, east + 0.1, east
+  }
+}' | "$PROGRAM" --diameter 100 --shade 2> messages > /dev/null
+echo 'gores: repeated coastlines swap land and sea: 50000, the first on line 1000001' | cmp - messages
+
 # The equator crosses every one of the gores.
 printf '0 0\n0 120\n0 240\n0 360\n' > equator
 [ "$("$PROGRAM" equator --diameter 10 --gores 3600 | count 'class="coast"')" = 3600 ]

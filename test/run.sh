@@ -26,6 +26,13 @@ expect_exit 0 "$PROGRAM" --diameter 100 < /dev/null
 expect_text out 'Gore 12'
 expect_text err 'gores: no coastlines were given, so the globe is blank'
 
+# A name that isn't UTF-8 doesn't hide an older page. Some file systems don't allow one.
+mkdir pages
+touch pages/page-1-of-3.svg
+touch "pages/$(printf '\377')" || true
+expect_exit 0 "$PROGRAM" coast --diameter 100 --out pages
+expect_text err 'gores: older pages are still in the folder: 1, such as page-1-of-3.svg'
+
 printf '0 20\nland ho\n' > bad
 expect_exit 1 "$PROGRAM" bad --diameter 100
 expect_text err 'line 2'
