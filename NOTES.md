@@ -38,7 +38,6 @@ None.
 - Gore edges fall on whole millidegrees, so widths can differ by one, and there are at most 360,000 gores.
 - A segment whose ends are exactly half a turn apart runs east if its second longitude, as written, is the larger, and west if not.
 - Coast that runs along an edge is drawn once, on the gore to the east.
-- A line of coastline text may end in LF, CR LF or CR. Any CRs beside an LF count with it as one ending.
 - A coordinate with more than three decimals is rounded to the nearest millidegree, a tie going away from zero.
 - A longitude is refused if its millidegrees don't fit in 64 bits, which is past about 9e15 degrees.
 - With a moved pole, the captions, the equator and the parallels are those of the new globe, and the footer names the pole.

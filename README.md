@@ -46,7 +46,8 @@ It says nothing if the folder can be written but not listed.
 
 Each line has a latitude and then a longitude, in degrees north and east, with spaces or a comma
 between them. A blank line ends a coastline, and `#` starts a comment. A longitude may be negative or
-past 360. Points are kept to a thousandth of a degree.
+past 360. Points are kept to a thousandth of a degree. Lines may end in LF, CR LF or CR, in any mix, and
+any CRs beside an LF count with it as one ending.
 
 A segment is straight on a plain latitude and longitude grid, and goes the short way around. So 170
 to -170 crosses the date line, and a line all the way around needs points in between.
@@ -183,10 +184,20 @@ Land
 - The border of a strip's land never runs past the strip's edges or its cuts.
 - Which places end up colored as land is only tested.
 
+Messages, which are about the map as it's written
+- The search for a coastline that closes and goes on finds one just when it's open, leaves its first
+  point and comes back to it. It gives the first point that comes back.
+- The search for repeats finds each closed coastline of more than one point that's the same as an
+  earlier one, once and in order, and finds nothing else.
+- A run writes its messages only after the step that writes the pages has succeeded.
+- Turning what's found into a message, with its line number, is only tested.
+
 ## What's only tested
 
-- Reading coastlines and options, saving every page with `--out`, and saying that a globe is blank or
-  has open coastlines.
+- Reading coastlines and options, saving every page with `--out`, finding older pages, and the words
+  and order of the messages. Messages are compared with a plain model, on generated maps and folders.
+- That mixed line endings give the same pages and messages as LFs. The reader is also tried on every
+  text of up to six CRs, LFs, spaces, comments and points.
 - That the rotation for a moved pole puts places where they belong, that its short segments follow the
   coast, and that working them out comes to an end.
 - Which places are land, that a moved pole carries them along, and that colors match across seams

@@ -177,6 +177,9 @@ fn report_repeats(file: CoastFile) {
 }
 
 fn run(options: Options) {
+  // No message comes until all of the pages are out.
+  claim before io.print_error(_) { write_pages returned _ }
+
   plan = plan_layout(options)
   file = read_coastlines(options.file?.path())
   booklet = Booklet(plan, options.pole?.place, file.coastlines, options.shade)
