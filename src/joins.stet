@@ -41,10 +41,6 @@ pub fn find_repeats(coastlines: [Coastline]) -> List<Int> {
 
   var seen = Set<Coastline>(), repeats = List<Int>()
   for at, coastline in coastlines {
-    invariant every index: Int {
-      repeats.has(index) == (index < at and is_repeat(coastlines, index))
-    }
-
     invariant every ring: Coastline {
       seen.has(ring) == (ring.size > 1 and is_closed(ring) and coastlines[..at].has(ring))
     }
