@@ -7,7 +7,8 @@ import ./map_text {
   repeat_notice_for, text_of, with_lf_endings,
 }
 import ./measure {
-  Ball, Mark, color_at, height_of, land_color, outline_of, sea_color, tabs_of, tipped,
+  Ball, Mark, color_at, height_of, label_of, land_color, outline_of, sea_color, strips_in, tabs_of,
+  tipped,
 }
 
 const coast =
@@ -26,9 +27,6 @@ fn refused(exit_code: u8, message: Str) -> CommandResult {
   CommandResult { exit_code, stderr: "gores: {message}\n" }
 }
 
-// Returns the markup of each gore, in order.
-fn gores_in(svg: Str) -> List<Str> { copy svg.split_text(`<g class="gore"`).list()[1..] }
-
 test "every gore is outlined and labeled, and has its own coast" with scenarios {
   with_tool(() => {
     result = run_command("coast -d 10cm")
@@ -36,7 +34,7 @@ test "every gore is outlined and labeled, and has its own coast" with scenarios 
     expect result.stdout.contains(`width="210mm" height="594.127mm" viewBox="0 0 210 594.127"`)
     expect result.stdout.contains("Page 2 of 2 · 100 mm globe, 12 gores")
 
-    drawn = gores_in(result.stdout)
+    drawn = strips_in(result.stdout)
     expect drawn.size == 12
     expect drawn[1].contains("30°E–60°E")
     for index, gore in drawn {
@@ -49,7 +47,7 @@ test "every gore is outlined and labeled, and has its own coast" with scenarios 
 
 test "a tall gore is printed in parts, north first" with scenarios {
   with_tool(() => {
-    drawn = gores_in(run_command("coast -d 300").stdout)
+    drawn = strips_in(run_command("coast -d 300").stdout)
     expect drawn.size == 24
     expect drawn[3].contains(">2-2<") and drawn[3].contains(">Gore 2, part 2<")
     for index, part in drawn {
@@ -58,38 +56,41 @@ test "a tall gore is printed in parts, north first" with scenarios {
   })
 }
 
-// Runs a command that succeeds without a word, and returns the gores that it saves.
-fn saved_gores(options: Str, input: Str, page_count: Int) -> List<Text> {
-  expect run_command("{options} -o pages", input: input) == CommandResult {}
-
-  var saved = List<Text>()
-  for page in 0..page_count {
-    svg = read_file("pages/{page_file_name(page, page_count)}") else panic("a page is missing")
-    for gore in gores_in(svg) { saved.push(copy gore) }
-  }
-
-  saved
+// Returns the pages of a globe that has been saved in a folder, in order.
+fn pages_in_folder(folder: Str, page_count: Int) -> List<Text> {
+  List.filled_by(page_count, page => {
+    name = "page-{(page + 1).zero_pad("{page_count}".size)}-of-{page_count}.svg"
+    read_file("{folder}/{name}") else panic("{name} is missing")
+  })
 }
 
-fn label_size(gore: Str) -> F64 {
-  label = gore.cut_text(`class="label"`).1 else ""
-  (label.cut_text(`font-size="`).1 else "").cut('"').0.to_float() else panic("no label size")
+// Runs a command with `-o pages`, and returns what it saves. It has to succeed, and to say just
+// `stderr`.
+fn saved_pages(options: Str, input: Str, page_count: Int, stderr: Str = "") -> List<Text> {
+  expect run_command("{options} -o pages", input: input) == CommandResult { stderr }
+  pages_in_folder("pages", page_count)
+}
+
+// The same, for the strips of all the pages.
+fn saved_strips(options: Str, input: Str, page_count: Int, stderr: Str = "") -> List<Text> {
+  pages = saved_pages(options, input, page_count, stderr)
+  pages.flat_map(page => strips_in(page).map(strip => copy strip))
 }
 
 test "the sample Earth's labels are large enough to read" with scenarios {
   with_tool(() => {
-    drawn = gores_in(run_command("earth {each("-d 200 -n 24", "-d 300 -n 36", "-d 40")}").stdout)
+    drawn = strips_in(run_command("earth {each("-d 200 -n 24", "-d 300 -n 36", "-d 40")}").stdout)
     expect drawn.size >= 12
-    for gore in drawn { expect 2.0 <= label_size(gore) <= 2.5 }
+    for gore in drawn { expect 2.0 <= label_of(gore).font_size <= 2.5 }
   })
 }
 
 test "a part's label is short, and can be read where only the narrow end is clear" with scenarios {
   with_tool(() => {
-    saved = saved_gores("-d 200 -n 24", "0 7.5\n55 7.5\n", page_count: 8)
+    saved = saved_strips("-d 200 -n 24", "0 7.5\n55 7.5\n", page_count: 8)
     expect saved.size == 48
     for index, part in saved {
-      expect 2.0 <= label_size(part) <= 2.5
+      expect 2.0 <= label_of(part).font_size <= 2.5
       expect part.contains(">{index / 2 + 1}-{index % 2 + 1}<")
     }
   })
@@ -97,23 +98,23 @@ test "a part's label is short, and can be read where only the narrow end is clea
 
 test "a label doesn't shrink under 2 mm to get away from coast" with scenarios {
   with_tool(() => {
-    saved = saved_gores("-d 40", "-40 345\n40 345\n", page_count: 1)
+    saved = saved_strips("-d 40", "-40 345\n40 345\n", page_count: 1)
     expect saved.size == 12
     for index, gore in saved {
-      expect 2.0 <= label_size(gore) <= 2.5 and gore.contains(">{index + 1}/12<")
+      expect 2.0 <= label_of(gore).font_size <= 2.5 and gore.contains(">{index + 1}/12<")
     }
   })
 }
 
 test "a globe of 4 mm is saved without a word" with scenarios {
   with_tool(() => {
-    expect saved_gores("-d 4 -n 2", "0 0\n", page_count: 1).size == 2
+    expect saved_strips("-d 4 -n 2", "0 0\n", page_count: 1).size == 2
   })
 }
 
 test "the sample Earth has coast on every gore" with scenarios {
   with_tool(() => {
-    drawn = gores_in(run_command("earth -d 100").stdout)
+    drawn = strips_in(run_command("earth -d 100").stdout)
     expect drawn.count(gore => gore.contains(`class="coast"`)) == 12
   })
 }
@@ -132,7 +133,7 @@ test "lines that end in a bare CR make the same globe" with scenarios {
 
 test "a segment from -180 to 180 on one parallel is a dot on gore 7" with scenarios {
   with_tool(() => {
-    saved = saved_gores("-d 100", "10 -180\n10 180\n", page_count: 2)
+    saved = saved_strips("-d 100", "10 -180\n10 180\n", page_count: 2)
     expect saved.size == 12 and saved.count(gore => gore.contains(`class="coast"`)) == 1
     expect saved[6].contains(`class="coast" d="M-12.891,69.813L-12.891,69.813"`)
   })
@@ -147,18 +148,16 @@ test "no coastlines make a blank globe, and a line that says so" with scenarios 
 
     svg = result.stdout
     expect svg.contains(`width="215.9mm" height="279.4mm"`)
-    expect gores_in(svg).size == 7 and not svg.contains(`class="coast"`)
+    expect strips_in(svg).size == 7 and not svg.contains(`class="coast"`)
   })
 }
 
 test "a blank globe is saved with one line that says so" with scenarios {
   with_tool(() => {
     write_file("coast.txt", "# Nothing yet.\n\n# 10 20\n")
-    options = each("-d 100 -o pages", "coast.txt -d 100 --pole 10,20 -o pages")
-    expect run_command(options, input: "") == CommandResult { stderr: blank_notice }
-    for number in 1..=2 {
-      page = read_file("pages/page-{number}-of-2.svg") else ""
-      expect gores_in(page).size == 6 and not page.contains(`class="coast"`)
+    options = each("-d 100", "coast.txt -d 100 --pole 10,20")
+    for page in saved_pages(options, "", page_count: 2, stderr: blank_notice) {
+      expect strips_in(page).size == 6 and not page.contains(`class="coast"`)
     }
   })
 }
@@ -248,34 +247,30 @@ test "--out saves each page as an SVG file of its own" with scenarios {
   with_tool(() => {
     expect run_command("coast -d 100 --out globe/pages") == CommandResult {}
 
-    first = read_file("globe/pages/page-1-of-2.svg") else ""
-    second = read_file("globe/pages/page-2-of-2.svg") else ""
-    for page in [first, second] {
+    pages = pages_in_folder("globe/pages", 2)
+    for page in pages {
       expect page.contains(`width="210mm" height="297mm"`) and page.ends_with("</svg>\n")
       expect page.contains(`class="page" transform="translate(0 0)"`)
-      expect gores_in(page).size == 6
+      expect strips_in(page).size == 6
     }
 
-    expect gores_in(second)[0] == gores_in(run_command("coast -d 100").stdout)[6]
+    expect strips_in(pages[1])[0] == strips_in(run_command("coast -d 100").stdout)[6]
   })
 }
 
 test "the saved pages have every part once, and each sets its own paper size" with scenarios {
   with_tool(() => {
     options = "earth -d 400 -n 8 --paper letter --pole 10,20"
-    expect run_command("{options} --out pages") == CommandResult {}
-
     var saved = List<Text>()
-    for number in 1..=24 {
-      page = read_file("pages/page-{number.zero_pad(2)}-of-24.svg") else ""
+    for index, page in saved_pages(options, "", page_count: 24) {
       expect page.contains("@page \{ size: 215.9mm 279.4mm; margin: 0 }")
-      expect page.contains(">Page {number} of 24 ") and page.contains("50 mm at true size")
-      for gore in gores_in(page) { saved.push(gore.cut_text("<g transform").0) }
+      expect page.contains(">Page {index + 1} of 24 ") and page.contains("50 mm at true size")
+      for gore in strips_in(page) { saved.push(gore.cut_text("<g transform").0) }
     }
 
     printed = run_command(options).stdout
     expect saved.size == 8 * 3
-    expect saved == gores_in(printed).map(gore => copy gore.cut_text("<g transform").0)
+    expect saved == strips_in(printed).map(gore => copy gore.cut_text("<g transform").0)
   })
 }
 
@@ -358,14 +353,14 @@ fn is_all_land(strip: Str) -> Bool {
 
 test "--shade colors an island, its lake and the lake's islet" with scenarios {
   with_tool(() => {
-    strips = saved_gores("-d 100 --shade", islands, page_count: 2)
+    strips = saved_strips("-d 100 --shade", islands, page_count: 2)
     expect_islands(Ball { strips, count: 12, diameter: 100 }, none)
   })
 }
 
 test "the colors go along with a pole that's moved onto land" with scenarios {
   with_tool(() => {
-    strips = saved_gores("-d 100 -n 7 --pole 30,10 --shade", islands, page_count: 2)
+    strips = saved_strips("-d 100 -n 7 --pole 30,10 --shade", islands, page_count: 2)
     pole = Point { latitude: 30_000, longitude: 10_000 }
     expect_islands(Ball { strips, count: 7, diameter: 100 }, pole)
     for strip in strips {
@@ -377,7 +372,7 @@ test "the colors go along with a pole that's moved onto land" with scenarios {
 
 test "the colors go along with a pole that's moved onto a corner of the coast" with scenarios {
   with_tool(() => {
-    strips = saved_gores("-d 200 -n 24 --pole 40,50 --shade", islands, page_count: 8)
+    strips = saved_strips("-d 200 -n 24 --pole 40,50 --shade", islands, page_count: 8)
     pole = Point { latitude: 40_000, longitude: 50_000 }
     expect_islands(Ball { strips, count: 24, diameter: 200 }, pole)
   })
@@ -386,7 +381,7 @@ test "the colors go along with a pole that's moved onto a corner of the coast" w
 test "a ring around each pole colors even the parts that have no coast" with scenarios {
   with_tool(() => {
     rings = "40 0\n40 120\n40 240\n40 360\n\n-70 0\n-70 120\n-70 240\n-70 0\n"
-    strips = saved_gores("-d 600 -n 24 --shade", rings, page_count: 48)
+    strips = saved_strips("-d 600 -n 24 --shade", rings, page_count: 48)
     expect strips.size == 24 * 4
     for parts in strips.chunks(4) { expect is_all_land(parts[0]) and is_all_sea(parts[2]) }
     expect color_near(Ball { strips, count: 24, diameter: 600 }, none, -80, 10) == land_color
@@ -397,7 +392,7 @@ test "a coast may close by way of the pole, or cross itself on the date line" wi
   with_tool(() => {
     cap = "-70 -180\n-70 -60\n-70 60\n-70 180\n-90 180\n-90 -180\n-70 -180\n"
     bow_tie = "10 170\n30 -170\n10 -170\n30 170\n10 170\n"
-    strips = saved_gores("-d 100 --shade", "{cap}\n{bow_tie}\n19.6 -155.5\n", page_count: 2)
+    strips = saved_strips("-d 100 --shade", "{cap}\n{bow_tie}\n19.6 -155.5\n", page_count: 2)
     ball = Ball { strips, count: 12, diameter: 100 }
     for (latitude, longitude) in [(-80, 10), (20, 172), (20, -172)] {
       expect color_near(ball, none, latitude, longitude) == land_color
@@ -410,7 +405,7 @@ test "a coast may close by way of the pole, or cross itself on the date line" wi
 
 test "the equator encloses the south pole" with scenarios {
   with_tool(() => {
-    strips = saved_gores("-d 200 -n 24 --shade", "0 0\n0 -120\n0 -240\n0 -360\n", page_count: 8)
+    strips = saved_strips("-d 200 -n 24 --shade", "0 0\n0 -120\n0 -240\n0 -360\n", page_count: 8)
     expect strips.size == 24 * 2
     for parts in strips.chunks(2) { expect is_all_sea(parts[0]) and is_all_land(parts[1]) }
   })
@@ -418,10 +413,9 @@ test "the equator encloses the south pole" with scenarios {
 
 test "a blank globe is all sea, and still says that it's blank" with scenarios {
   with_tool(() => {
-    result = run_command("-d 100 --pole 10,20 --shade -o pages", input: "")
-    expect result == CommandResult { stderr: blank_notice }
-    for number in 1..=2 {
-      strips = gores_in(read_file("pages/page-{number}-of-2.svg") else "")
+    options = "-d 100 --pole 10,20 --shade"
+    for page in saved_pages(options, "", page_count: 2, stderr: blank_notice) {
+      strips = strips_in(page)
       expect strips.size == 6 and strips.all(strip => is_all_sea(strip))
     }
   })
@@ -432,9 +426,8 @@ const rivers = "19.6 -155.5\n\n# A river.\n0 10\n20 40\n\n-10 100\n-10 130\n-40 
 test "open coastlines are drawn, change no color, and are counted in one line" with scenarios {
   with_tool(() => {
     stderr = "gores: open coastlines aren't shaded: 2, the first on line 4\n"
-    expect run_command("-d 100 --shade -o pages", input: rivers) == CommandResult { stderr }
-    for number in 1..=2 {
-      strips = gores_in(read_file("pages/page-{number}-of-2.svg") else "")
+    for page in saved_pages("-d 100 --shade", rivers, page_count: 2, stderr: stderr) {
+      strips = strips_in(page)
       expect strips.size == 6 and strips.all(strip => is_all_sea(strip))
     }
 
@@ -459,7 +452,7 @@ test "a run with open coastlines that fails gives only its own error" with scena
 test "the sample Earth is shaded without a word" with scenarios {
   with_tool(() => {
     ball = Ball {
-      strips: saved_gores("earth -d 100 --shade", "", page_count: 2),
+      strips: saved_strips("earth -d 100 --shade", "", page_count: 2),
       count: 12,
       diameter: 100,
     }
@@ -511,13 +504,13 @@ test "--tab gives each gore a tab that's widest at the equator" with scenarios {
   with_tool(() => {
     (option, length) = each(("3", 3.0), ("0.125in", 3.175), ("2cm", 20.0))
     page_count = if length == 20.0 { 2 } else { 1 }
-    expect_whole_tabs(saved_gores("-d 70 --tab {option}", island, page_count), length)
+    expect_whole_tabs(saved_strips("-d 70 --tab {option}", island, page_count), length)
   })
 }
 
 test "a tab is bare beside a colored strip, and follows a moved pole" with scenarios {
   with_tool(() => {
-    strips = saved_gores("-d 70 --tab 0.3cm --pole 30,10 --shade", island, page_count: 1)
+    strips = saved_strips("-d 70 --tab 0.3cm --pole 30,10 --shade", island, page_count: 1)
     expect_whole_tabs(strips, 3.0)
     for strip in strips {
       for (x, y) in outline_of(strip).filter(corner => corner.0 > 1.0) {
@@ -529,7 +522,7 @@ test "a tab is bare beside a colored strip, and follows a moved pole" with scena
 
 test "of two parts, only the first has a tab below" with scenarios {
   with_tool(() => {
-    strips = saved_gores("-d 200 -n 36 --tab 2", island, page_count: 12)
+    strips = saved_strips("-d 200 -n 36 --tab 2", island, page_count: 12)
     expect strips.size == 36 * 2
     for parts in strips.chunks(2) {
       expect_east_tab(parts[0], height_of(parts[0]), 2.0)
@@ -542,7 +535,7 @@ test "of two parts, only the first has a tab below" with scenarios {
 
 test "of three parts, two have a tab below, and the east tabs match at the cuts" with scenarios {
   with_tool(() => {
-    strips = saved_gores("-d 400 -n 72 --tab 2mm --shade", island, page_count: 36)
+    strips = saved_strips("-d 400 -n 72 --tab 2mm --shade", island, page_count: 36)
     expect strips.size == 72 * 3
     for parts in strips.chunks(3) {
       for cut in 0..2 {
@@ -560,9 +553,7 @@ test "of three parts, two have a tab below, and the east tabs match at the cuts"
 
 test "a blank globe has tabs too, and still says that it's blank" with scenarios {
   with_tool(() => {
-    result = run_command("-d 70 --tab 1 -o pages", input: "")
-    expect result == CommandResult { stderr: blank_notice }
-    expect_whole_tabs(gores_in(read_file("pages/page-1-of-1.svg") else ""), 1.0)
+    expect_whole_tabs(saved_strips("-d 70 --tab 1", "", page_count: 1, stderr: blank_notice), 1.0)
   })
 }
 
@@ -590,21 +581,6 @@ test "a gore that fits the paper only without its tab is refused" with scenarios
 const triangle = "0 0\n0 20\n20 20\n0 0\n"
 const my_island = "# My island\n-30 -120\n-30 -110\n-40 -115\n-30 -120\n"
 
-fn gores_of_two_saved_pages() -> List<Text> {
-  pages = [1, 2].map(number => read_file("pages/page-{number}-of-2.svg") else "")
-  pages.flat_map(page => gores_in(page).map(gore => copy gore))
-}
-
-// Returns the numbers of the saved gores that have coast.
-fn saved_gores_with_coast() -> List<Int> {
-  var numbers = List<Int>()
-  for index, gore in gores_of_two_saved_pages() {
-    if gore.contains(`class="coast"`) { numbers.push(index + 1) }
-  }
-
-  numbers
-}
-
 test "an island that's put after the sample Earth isn't joined to it" with scenarios {
   with_tool(() => {
     write_file("joined", concat([earth, my_island]))
@@ -617,9 +593,11 @@ test "an island that's put after the sample Earth isn't joined to it" with scena
 
 test "maps with no blank line between them are joined, with a line that says so" with scenarios {
   with_tool(() => {
-    result = run_command("-d 100 -o pages", input: "{triangle}{my_island}")
-    expect result == CommandResult { stderr: join_notice(4) }
-    expect saved_gores_with_coast() == [1, 9, 10, 11, 12]
+    strips = saved_strips("-d 100", "{triangle}{my_island}", page_count: 2, stderr: join_notice(4))
+    expect strips.size == 12
+    for index, strip in strips {
+      expect strip.contains(`class="coast"`) == [1, 9, 10, 11, 12].has(index + 1)
+    }
   })
 }
 
@@ -635,7 +613,7 @@ test "a coastline has to leave its first point before it can come back" with sce
 test "two loops from one point are both land, without a word" with scenarios {
   with_tool(() => {
     loops = "0 0\n10 20\n-10 20\n0 0\n# The other loop.\n10 -20\n-10 -20\n0 0\n"
-    strips = saved_gores("-d 100 --shade", loops, page_count: 2)
+    strips = saved_strips("-d 100 --shade", loops, page_count: 2)
     ball = Ball { strips, count: 12, diameter: 100 }
     expect color_near(ball, none, 0, 15) == land_color
     expect color_near(ball, none, 0, -15) == land_color
@@ -671,16 +649,16 @@ test "however maps are joined, the messages are those of a plain model" (
 test "CRs beside an LF don't break a coastline that has bare CRs too" with scenarios {
   with_tool(() => {
     input = each("0 0\r0 20\r\r\n20 20\r0 0\n", "0 0\n\r0 20\r20 20\n\r0 0\n\r")
-    strips = saved_gores("-d 100 --shade", input, page_count: 2)
+    strips = saved_strips("-d 100 --shade", input, page_count: 2)
     expect color_near(Ball { strips, count: 12, diameter: 100 }, none, 5, 15) == land_color
-    expect strips == saved_gores("-d 100 --shade", triangle, page_count: 2)
+    expect strips == saved_strips("-d 100 --shade", triangle, page_count: 2)
   })
 }
 
 test "a line of just a space ends a coastline, even between a CR and a CR LF" with scenarios {
   with_tool(() => {
-    strips = saved_gores("-d 100", "0 0\n0 20\r \r\n20 20\n", page_count: 2)
-    expect strips == saved_gores("-d 100", "0 0\n0 20\n\n20 20\n", page_count: 2)
+    strips = saved_strips("-d 100", "0 0\n0 20\r \r\n20 20\n", page_count: 2)
+    expect strips == saved_strips("-d 100", "0 0\n0 20\n\n20 20\n", page_count: 2)
   })
 }
 
@@ -745,10 +723,9 @@ test "older pages are counted by their names, and no other file is touched" with
     for name in older { write_file("pages/{name}", "old") }
     for name in mine { write_file("pages/{name}", "mine") }
 
-    expect run_command("-d 100 -o pages", input: "0 0\n0 20\n")
-      == CommandResult { stderr: older_notice(3, "page-07-of-12.svg") }
-    for number in 1..=2 {
-      expect gores_in(read_file("pages/page-{number}-of-2.svg") else "").size == 6
+    stderr = older_notice(3, "page-07-of-12.svg")
+    for page in saved_pages("-d 100", "0 0\n0 20\n", page_count: 2, stderr: stderr) {
+      expect strips_in(page).size == 6
     }
 
     for name in older { expect read_file("pages/{name}") == "old" }
@@ -807,11 +784,9 @@ test "whatever is in the folder stays, and each page that wasn't replaced is cou
 
     stderr = if older.min() is some(first) { older_notice(older.size, first) } else { "" }
     options = if is_two_pages { "-d 100" } else { "-d 20 -n 3" }
-    expect run_command("{options} -o pages", input: "0 0\n") == CommandResult { stderr }
+    pages = saved_pages(options, "0 0\n", written.size, stderr)
+    expect pages.all(page => page.starts_with("<svg "))
     for name in kept { expect read_file("pages/{name}") == "old" }
-    for name in written {
-      expect (read_file("pages/{name}") else "").starts_with("<svg ")
-    }
   })
 }
 
@@ -829,7 +804,7 @@ test "a folder that can be written but not listed is saved to without a word" wi
     write_file("pages/page-1-of-3.svg", "old")
     file_details.chmod("pages", 0o300)
     expect io.list_names("pages") fails io.Error { reason: :denied, .. }
-    expect saved_gores("coast -d 100", "", page_count: 2).size == 12
+    expect saved_strips("coast -d 100", "", page_count: 2).size == 12
   })
 }
 
@@ -838,10 +813,9 @@ test "the sample Earth given twice is all sea, with a line that says why" with s
     write_file("twice", concat([earth, earth]))
 
     // Four of the sample's 40 coastlines are dots, and it has 862 lines.
-    expect run_command("twice -d 100 --shade -o pages")
-      == CommandResult { stderr: repeat_notice(36, 867) }
+    strips = saved_strips("twice -d 100 --shade", "", page_count: 2, stderr: repeat_notice(36, 867))
+    expect color_near(Ball { strips, count: 12, diameter: 100 }, none, 60, 100) == sea_color
     expect run_command("twice -d 100 -o plain") == CommandResult {}
-    expect_saved_sea(60, 100)
   })
 }
 
@@ -849,15 +823,9 @@ test "a repeated island is counted once it's rounded, and a repeated dot isn't" 
   with_tool(() => {
     again = "# The same island.\n0 0\n0 20.0001\n20 20\n0 0\n"
     input = "{triangle}\n19.6 -155.5\n\n19.6 -155.5\n\n{again}"
-    expect run_command("-d 100 --shade -o pages", input: input)
-      == CommandResult { stderr: repeat_notice(1, 11) }
-    expect_saved_sea(5, 15)
+    strips = saved_strips("-d 100 --shade", input, page_count: 2, stderr: repeat_notice(1, 11))
+    expect color_near(Ball { strips, count: 12, diameter: 100 }, none, 5, 15) == sea_color
   })
-}
-
-fn expect_saved_sea(latitude: Int, longitude: Int) {
-  ball = Ball { strips: gores_of_two_saved_pages(), count: 12, diameter: 100 }
-  expect color_near(ball, none, latitude, longitude) == sea_color
 }
 
 test "the messages come in order, and only once every page is out" with scenarios {

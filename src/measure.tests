@@ -179,3 +179,16 @@ pub fn land_rings_in(strip: Str) -> List<List<(F64, F64)>> {
 
   rings
 }
+
+// A label's text is centered on its strip.
+pub data Label { text: Text, font_size: F64, baseline: F64 }
+
+pub fn label_of(strip: Str) -> Label {
+  expect strip.count(`class="label"`) == 1
+  element = between(strip, `<text class="label"`, "/text>")
+  Label {
+    text: between(element, ">", "<"),
+    font_size: to_number(between(element, ` font-size="`, `"`)),
+    baseline: to_number(between(element, ` y="`, `"`)),
+  }
+}

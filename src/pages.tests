@@ -5,9 +5,9 @@ import ./atlas { Corner, Sketch, coastlines_of, is_land, is_on_coast, scattered_
 import ./layout { Paper }
 import ./lengths { TabLength }
 import ./measure {
-  Ball, Mark, land_color, sea_color, between, corners, distance, height_of, is_along, is_near,
-  land_rings_in, mark_of, outline_of, places_along, position_of, strips_in, tabs_of, tipped,
-  to_number,
+  Ball, Label, Mark, label_of, land_color, sea_color, between, corners, distance, height_of,
+  is_along, is_near, land_rings_in, mark_of, outline_of, places_along, position_of, strips_in,
+  tabs_of, tipped, to_number,
 }
 import ./points { Latitude }
 
@@ -399,19 +399,6 @@ test "each part of each gore is printed once, under its own name and clear of th
   }
 
   expect labels == expected
-}
-
-// A label's text is centered on its strip.
-data Label { text: Text, font_size: F64, baseline: F64 }
-
-fn label_of(strip: Str) -> Label {
-  expect strip.count(`class="label"`) == 1
-  element = between(strip, `<text class="label"`, "/text>")
-  Label {
-    text: between(element, ">", "<"),
-    font_size: to_number(between(element, ` font-size="`, `"`)),
-    baseline: to_number(between(element, ` y="`, `"`)),
-  }
 }
 
 fn width_of(strip: Str) -> F64 {
