@@ -2,10 +2,11 @@
 import file_details
 import io
 import server/scenarios { CommandResult, read_file, run_command, start_command, write_file }
-import ./map_text {
-  Line, SmallMaps, join_notice, join_notice_for, joined, open_notice_for, repeat_notice,
-  repeat_notice_for, text_of, with_lf_endings,
+import ./command/expected {
+  bad_latitude, blank_message, early_close_message, expect_incomplete_output, messages_for,
+  older_message, open_message, refused, repeat_message, too_wide,
 }
+import ./map_text { Line, SmallMaps, joined, text_of, with_lf_endings }
 import ./measure {
   Ball, Mark, color_at, height_of, label_of, land_color, outline_of, sea_color, strips_in, tabs_of,
   tipped,
@@ -21,10 +22,6 @@ fn with_tool(scene: fn()) {
     write_file("earth", earth)
     scene()
   })
-}
-
-fn refused(exit_code: u8, message: Str) -> CommandResult {
-  CommandResult { exit_code, stderr: "gores: {message}\n" }
 }
 
 test "every gore is outlined and labeled, and has its own coast" with scenarios {
@@ -139,12 +136,10 @@ test "a segment from -180 to 180 on one parallel is a dot on gore 7" with scenar
   })
 }
 
-const blank_notice = "gores: no coastlines were given, so the globe is blank\n"
-
 test "no coastlines make a blank globe, and a line that says so" with scenarios {
   with_tool(() => {
     result = run_command("-d 2in -n 7 --paper letter", input: each("", "\n \r\n", "# 10 20"))
-    expect result.exit_code == 0 and result.stderr == blank_notice
+    expect result.exit_code == 0 and result.stderr == blank_message
 
     svg = result.stdout
     expect svg.contains(`width="215.9mm" height="279.4mm"`)
@@ -156,7 +151,7 @@ test "a blank globe is saved with one line that says so" with scenarios {
   with_tool(() => {
     write_file("coast.txt", "# Nothing yet.\n\n# 10 20\n")
     options = each("-d 100", "coast.txt -d 100 --pole 10,20")
-    for page in saved_pages(options, "", page_count: 2, stderr: blank_notice) {
+    for page in saved_pages(options, "", page_count: 2, stderr: blank_message) {
       expect strips_in(page).size == 6 and not page.contains(`class="coast"`)
     }
   })
@@ -172,21 +167,15 @@ test "a globe is called blank just when no coast is drawn on it" (lines: [Point?
     expect result.exit_code == 0
 
     has_coast = result.stdout.contains(`class="coast"`)
-    expect result.stderr == if has_coast { join_notice_for(map) } else { blank_notice }
+    expect result.stderr == if has_coast { messages_for(map, false, []) } else { blank_message }
     expect has_coast == lines.any(line => line != none)
   })
 }
 
 test "a run with no coastlines that fails gives only its own error" with scenarios {
   with_tool(() => {
-    expect run_command("-d 2000 -n 6", input: "") == refused(
-      2,
-      "a gore would be 1047.198 mm wide, which doesn't fit a4 paper: use more gores or larger paper",
-    )
-
-    unsaved = run_command("-d 100 --out earth", input: "")
-    expect unsaved.exit_code == 3 and unsaved.stderr.count("\n") == 1
-    expect unsaved.stderr.starts_with("gores: the output is incomplete: ")
+    expect run_command("-d 2000 -n 6", input: "") == too_wide("1047.198")
+    expect_incomplete_output(run_command("-d 100 --out earth", input: ""))
   })
 }
 
@@ -230,13 +219,9 @@ test "a pole that isn't a place is refused" with scenarios {
 
 test "a mistake is explained, and nothing is printed" with scenarios {
   with_tool(() => {
-    expect run_command("-d 100", input: "1 2\n91 0\n")
-      == refused(1, "line 2: the latitude has to be a number of degrees from -90 to 90")
+    expect run_command("-d 100", input: "1 2\n91 0\n") == bad_latitude(2)
     expect run_command("missing -d 100") == refused(2, `"missing": no such file or folder`)
-    expect run_command("coast -d 100 -n 1") == refused(
-      2,
-      "a gore would be 314.16 mm wide, which doesn't fit a4 paper: use more gores or larger paper",
-    )
+    expect run_command("coast -d 100 -n 1") == too_wide("314.16")
 
     result = run_command(each("coast", "coast -d 0", "coast -d 9 -n 0", "coast -d 9 -n 360001"))
     expect result.exit_code == 2 and result.stdout == ""
@@ -278,7 +263,7 @@ test "--out replaces pages of the same name, and removes nothing" with scenarios
   with_tool(() => {
     for name in ["page-1-of-2.svg", "page-3-of-3.svg"] { write_file(name, "earlier") }
     expect run_command("coast -d 100 --out .")
-      == CommandResult { stderr: older_notice(1, "page-3-of-3.svg") }
+      == CommandResult { stderr: older_message(1, "page-3-of-3.svg") }
     expect (read_file("page-1-of-2.svg") else "").starts_with("<svg ")
     expect read_file("page-3-of-3.svg") == "earlier" and read_file("coast") == coast
   })
@@ -299,8 +284,7 @@ test "a bad coastline leaves the saved pages alone" with scenarios {
 
 test "pages that can't be saved are reported" with scenarios {
   with_tool(() => {
-    result = run_command("coast -d 100 --out earth")
-    expect result.exit_code == 3 and result.stderr.starts_with("gores: the output is incomplete: ")
+    expect_incomplete_output(run_command("coast -d 100 --out earth"))
   })
 }
 
@@ -414,7 +398,7 @@ test "the equator encloses the south pole" with scenarios {
 test "a blank globe is all sea, and still says that it's blank" with scenarios {
   with_tool(() => {
     options = "-d 100 --pole 10,20 --shade"
-    for page in saved_pages(options, "", page_count: 2, stderr: blank_notice) {
+    for page in saved_pages(options, "", page_count: 2, stderr: blank_message) {
       strips = strips_in(page)
       expect strips.size == 6 and strips.all(strip => is_all_sea(strip))
     }
@@ -425,7 +409,7 @@ const rivers = "19.6 -155.5\n\n# A river.\n0 10\n20 40\n\n-10 100\n-10 130\n-40 
 
 test "open coastlines are drawn, change no color, and are counted in one line" with scenarios {
   with_tool(() => {
-    stderr = "gores: open coastlines aren't shaded: 2, the first on line 4\n"
+    stderr = open_message(2, 4)
     for page in saved_pages("-d 100 --shade", rivers, page_count: 2, stderr: stderr) {
       strips = strips_in(page)
       expect strips.size == 6 and strips.all(strip => is_all_sea(strip))
@@ -440,12 +424,8 @@ test "open coastlines are drawn, change no color, and are counted in one line" w
 
 test "a run with open coastlines that fails gives only its own error" with scenarios {
   with_tool(() => {
-    expect run_command("-d 100 --shade", input: "{rivers}91 0\n")
-      == refused(1, "line 11: the latitude has to be a number of degrees from -90 to 90")
-
-    unsaved = run_command("-d 100 --shade --out earth", input: rivers)
-    expect unsaved.exit_code == 3 and unsaved.stderr.count("\n") == 1
-    expect unsaved.stderr.starts_with("gores: the output is incomplete: ")
+    expect run_command("-d 100 --shade", input: "{rivers}91 0\n") == bad_latitude(11)
+    expect_incomplete_output(run_command("-d 100 --shade --out earth", input: rivers))
   })
 }
 
@@ -553,7 +533,7 @@ test "of three parts, two have a tab below, and the east tabs match at the cuts"
 
 test "a blank globe has tabs too, and still says that it's blank" with scenarios {
   with_tool(() => {
-    expect_whole_tabs(saved_strips("-d 70 --tab 1", "", page_count: 1, stderr: blank_notice), 1.0)
+    expect_whole_tabs(saved_strips("-d 70 --tab 1", "", page_count: 1, stderr: blank_message), 1.0)
   })
 }
 
@@ -593,7 +573,8 @@ test "an island that's put after the sample Earth isn't joined to it" with scena
 
 test "maps with no blank line between them are joined, with a line that says so" with scenarios {
   with_tool(() => {
-    strips = saved_strips("-d 100", "{triangle}{my_island}", page_count: 2, stderr: join_notice(4))
+    strips =
+      saved_strips("-d 100", "{triangle}{my_island}", page_count: 2, stderr: early_close_message(4))
     expect strips.size == 12
     for index, strip in strips {
       expect strip.contains(`class="coast"`) == [1, 9, 10, 11, 12].has(index + 1)
@@ -604,9 +585,8 @@ test "maps with no blank line between them are joined, with a line that says so"
 test "a coastline has to leave its first point before it can come back" with scenarios {
   with_tool(() => {
     input = "5 5\n5 5\n6 6\n\n-70 0\n-70 120\n-70 240\n-70 360\n-70 360\n10 10\n20 20\n"
-    expect run_command("-d 100 --shade -o pages", input: input) == CommandResult {
-      stderr: "gores: open coastlines aren't shaded: 2, the first on line 1\n{join_notice(8)}",
-    }
+    expect run_command("-d 100 --shade -o pages", input: input)
+      == CommandResult { stderr: open_message(2, 1) + early_close_message(8) }
   })
 }
 
@@ -626,23 +606,18 @@ test "however maps are joined, the messages are those of a plain model" (
   has_older_page: Bool,
 ) with scenarios {
   with_tool(() => {
-    lines = joined(maps)
-    var expected = if maps.is_empty() { copy blank_notice } else { "" }
-    if shade { expected.add(open_notice_for(lines)) }
-    expected.add(join_notice_for(lines))
-    if has_older_page { expected.add(older_notice(1, "page-2-of-2.svg")) }
-    if shade { expected.add(repeat_notice_for(lines)) }
-
-    var options = "-d 20 -n 3"
+    var options = "-d 20 -n 3", older = List<Str>()
     if shade { options.add(" --shade") }
     if has_older_page {
       write_file("pages/page-2-of-2.svg", "old")
+      older.push("page-2-of-2.svg")
       options.add(" -o pages")
     }
 
+    lines = joined(maps)
     result = run_command(options, input: text_of(lines))
     expect result.exit_code == 0
-    expect result.stderr == expected
+    expect result.stderr == messages_for(lines, shade, older)
   })
 }
 
@@ -700,10 +675,6 @@ test "however line endings are mixed, the pages and messages are as with LFs" (
   })
 }
 
-fn older_notice(count: Int, first: Str) -> Text {
-  "gores: older pages are still in the folder: {count}, such as {first}\n"
-}
-
 test "a globe that's saved again with tabs says that the first one is still there" with scenarios {
   with_tool(() => {
     for _ in 0..2 {
@@ -711,7 +682,7 @@ test "a globe that's saved again with tabs says that the first one is still ther
     }
 
     expect run_command("earth -d 100 -o pages --tab 10")
-      == CommandResult { stderr: older_notice(2, "page-1-of-2.svg") }
+      == CommandResult { stderr: older_message(2, "page-1-of-2.svg") }
   })
 }
 
@@ -723,7 +694,7 @@ test "older pages are counted by their names, and no other file is touched" with
     for name in older { write_file("pages/{name}", "old") }
     for name in mine { write_file("pages/{name}", "mine") }
 
-    stderr = older_notice(3, "page-07-of-12.svg")
+    stderr = older_message(3, "page-07-of-12.svg")
     for page in saved_pages("-d 100", "0 0\n0 20\n", page_count: 2, stderr: stderr) {
       expect strips_in(page).size == 6
     }
@@ -782,7 +753,7 @@ test "whatever is in the folder stays, and each page that wasn't replaced is cou
       if form == :page { older.push_unique(name) }
     }
 
-    stderr = if older.min() is some(first) { older_notice(older.size, first) } else { "" }
+    stderr = if older.min() is some(first) { older_message(older.size, first) } else { "" }
     options = if is_two_pages { "-d 100" } else { "-d 20 -n 3" }
     pages = saved_pages(options, "0 0\n", written.size, stderr)
     expect pages.all(page => page.starts_with("<svg "))
@@ -795,7 +766,7 @@ test "a folder or a broken link with a page's name is counted too" with scenario
     write_file("pages/page-2-of-3.svg/page-1-of-3.svg", "old")
     file_details.make_symlink("gone", "pages/page-3-of-3.svg")
     expect run_command("coast -d 100 -o pages")
-      == CommandResult { stderr: older_notice(2, "page-2-of-3.svg") }
+      == CommandResult { stderr: older_message(2, "page-2-of-3.svg") }
   })
 }
 
@@ -813,7 +784,8 @@ test "the sample Earth given twice is all sea, with a line that says why" with s
     write_file("twice", concat([earth, earth]))
 
     // Four of the sample's 40 coastlines are dots, and it has 862 lines.
-    strips = saved_strips("twice -d 100 --shade", "", page_count: 2, stderr: repeat_notice(36, 867))
+    strips =
+      saved_strips("twice -d 100 --shade", "", page_count: 2, stderr: repeat_message(36, 867))
     expect color_near(Ball { strips, count: 12, diameter: 100 }, none, 60, 100) == sea_color
     expect run_command("twice -d 100 -o plain") == CommandResult {}
   })
@@ -823,7 +795,7 @@ test "a repeated island is counted once it's rounded, and a repeated dot isn't" 
   with_tool(() => {
     again = "# The same island.\n0 0\n0 20.0001\n20 20\n0 0\n"
     input = "{triangle}\n19.6 -155.5\n\n19.6 -155.5\n\n{again}"
-    strips = saved_strips("-d 100 --shade", input, page_count: 2, stderr: repeat_notice(1, 11))
+    strips = saved_strips("-d 100 --shade", input, page_count: 2, stderr: repeat_message(1, 11))
     expect color_near(Ball { strips, count: 12, diameter: 100 }, none, 5, 15) == sea_color
   })
 }
@@ -833,17 +805,15 @@ test "the messages come in order, and only once every page is out" with scenario
     input = "{triangle}\n{triangle}\n{triangle}{my_island}"
     write_file("pages/page-1-of-1.svg", "old")
     stderr = [
-      "gores: open coastlines aren't shaded: 1, the first on line 11\n",
-      join_notice(14),
-      older_notice(1, "page-1-of-1.svg"),
-      repeat_notice(1, 6),
+      open_message(1, 11),
+      early_close_message(14),
+      older_message(1, "page-1-of-1.svg"),
+      repeat_message(1, 6),
     ].join("")
     expect run_command("-d 100 --shade -o pages", input: input) == CommandResult { stderr }
 
     // A folder is in the way of the last of three pages.
     write_file("pages/page-3-of-3.svg/mine", "mine")
-    unsaved = run_command("-d 100 --tab 10 --shade -o pages", input: input)
-    expect unsaved.exit_code == 3 and unsaved.stderr.count("\n") == 1
-    expect unsaved.stderr.starts_with("gores: the output is incomplete: ")
+    expect_incomplete_output(run_command("-d 100 --tab 10 --shade -o pages", input: input))
   })
 }

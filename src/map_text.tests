@@ -1,4 +1,4 @@
-// Maps to write as text, and a slow, plain model of what's said about them, from README.md.
+// Helps tests to generate maps, and to write them as text.
 import ./points { Point, in_degrees }
 
 pub type Line = point(Point) | comment | blank
@@ -61,53 +61,6 @@ pub fn joined(maps: [SmallMap]) -> List<Line> {
   lines
 }
 
-data Entry { point: Point, line: Int }
-
-fn coastlines_in(lines: [Line]) -> List<List<Entry>> {
-  var coastlines: List<List<Entry>> = [[]]
-  for at, line in lines {
-    match line {
-      :point(point) => coastlines[coastlines.size - 1].push(Entry { point, line: at + 1 })
-      :comment => {}
-      :blank => coastlines.push([])
-    }
-  }
-
-  coastlines.filter(coastline => not coastline.is_empty())
-}
-
-fn is_at_start(coastline: [Entry], at: Int) -> Bool {
-  (start, point) = (coastline[0].point, coastline[at].point)
-  east = i128(point.longitude) - i128(start.longitude)
-  point.latitude == start.latitude and east % 360_000 == 0
-}
-
-fn is_open(coastline: [Entry]) -> Bool { not is_at_start(coastline, coastline.size - 1) }
-
-pub fn open_notice_for(lines: [Line]) -> Text {
-  open = coastlines_in(lines).filter(coastline => is_open(coastline))
-  first = open.first() else return ""
-  "gores: open coastlines aren't shaded: {open.size}, the first on line {first[0].line}\n"
-}
-
-pub fn join_notice(line: Int) -> Text {
-  "gores: a coastline closes on line {line} and then goes on: is a blank line missing?\n"
-}
-
-pub fn join_notice_for(lines: [Line]) -> Text {
-  for coastline in coastlines_in(lines).filter(coastline => is_open(coastline)) {
-    for back in 0..coastline.size {
-      for away in 0..back {
-        if is_at_start(coastline, back) and not is_at_start(coastline, away) {
-          return join_notice(coastline[back].line)
-        }
-      }
-    }
-  }
-
-  ""
-}
-
 // Writes each line ending as one LF. Any CRs beside an LF count with it as one ending.
 pub fn with_lf_endings(text: Str) -> Text {
   var plain = copy text
@@ -116,19 +69,4 @@ pub fn with_lf_endings(text: Str) -> Text {
   }
 
   plain.replace("\r", "\n")
-}
-
-pub fn repeat_notice(count: Int, line: Int) -> Text {
-  "gores: repeated coastlines swap land and sea: {count}, the first on line {line}\n"
-}
-
-pub fn repeat_notice_for(lines: [Line]) -> Text {
-  rings = coastlines_in(lines).filter(coastline => coastline.size > 1 and not is_open(coastline))
-  points = rings.map(ring => ring.map(entry => entry.point))
-  var repeats = List<Int>()
-  for at, ring in rings {
-    if points[..at].has(points[at]) { repeats.push(ring[0].line) }
-  }
-
-  if repeats.is_empty() { "" } else { repeat_notice(repeats.size, repeats[0]) }
 }
