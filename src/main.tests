@@ -1,23 +1,19 @@
 // These tests run the real main on a simulated machine.
-import file_details
-import io
 import server/scenarios { CommandResult, read_file, run_command, start_command, write_file }
 import ./command/expected {
   bad_latitude, blank_message, early_close_message, expect_incomplete_output, messages_for,
   older_message, open_message, refused, repeat_message, too_wide,
 }
-import ./map_text { Line, SmallMaps, joined, text_of, with_lf_endings }
+import ./command/maps { coast, earth, island, my_island, rivers, triangle }
+import ./command/saved { saved_pages, saved_strips }
+import ./map_text { Line, SmallMaps, joined, text_of }
 import ./measure {
-  Ball, Mark, color_at, height_of, label_of, land_color, outline_of, sea_color, strips_in, tabs_of,
+  Ball, color_at, height_of, label_of, land_color, outline_of, sea_color, strips_in, tabs_of,
   tipped,
 }
 
-const coast =
-  "# A bay across longitude 30, and an islet\n0 20\n20, 40\n40 20  # a cape\n\n-5.25 -365\n"
-
-const earth: [u8] = embed "../samples/earth.txt"
-
-fn with_tool(scene: fn()) {
+// The machine has two maps on its disk, in the files "coast" and "earth".
+pub fn with_tool(scene: fn()) {
   scenarios.run(main, autostart: false, files: [("coast", coast)], () => {
     write_file("earth", earth)
     scene()
@@ -51,27 +47,6 @@ test "a tall gore is printed in parts, north first" with scenarios {
       expect part.contains(`class="coast"`) == [0, 2, 23].has(index)
     }
   })
-}
-
-// Returns the pages of a globe that has been saved in a folder, in order.
-fn pages_in_folder(folder: Str, page_count: Int) -> List<Text> {
-  List.filled_by(page_count, page => {
-    name = "page-{(page + 1).zero_pad("{page_count}".size)}-of-{page_count}.svg"
-    read_file("{folder}/{name}") else panic("{name} is missing")
-  })
-}
-
-// Runs a command with `-o pages`, and returns what it saves. It has to succeed, and to say just
-// `stderr`.
-fn saved_pages(options: Str, input: Str, page_count: Int, stderr: Str = "") -> List<Text> {
-  expect run_command("{options} -o pages", input: input) == CommandResult { stderr }
-  pages_in_folder("pages", page_count)
-}
-
-// The same, for the strips of all the pages.
-fn saved_strips(options: Str, input: Str, page_count: Int, stderr: Str = "") -> List<Text> {
-  pages = saved_pages(options, input, page_count, stderr)
-  pages.flat_map(page => strips_in(page).map(strip => copy strip))
 }
 
 test "the sample Earth's labels are large enough to read" with scenarios {
@@ -119,12 +94,6 @@ test "the sample Earth has coast on every gore" with scenarios {
 test "the coastlines may come from standard input" with scenarios {
   with_tool(() => {
     expect run_command(each("-d 100", "-d 100 -"), input: coast) == run_command("coast -d 100")
-  })
-}
-
-test "lines that end in a bare CR make the same globe" with scenarios {
-  with_tool(() => {
-    expect run_command("-d 100", input: coast.replace("\n", "\r")) == run_command("coast -d 100")
   })
 }
 
@@ -228,64 +197,9 @@ test "a mistake is explained, and nothing is printed" with scenarios {
   })
 }
 
-test "--out saves each page as an SVG file of its own" with scenarios {
-  with_tool(() => {
-    expect run_command("coast -d 100 --out globe/pages") == CommandResult {}
-
-    pages = pages_in_folder("globe/pages", 2)
-    for page in pages {
-      expect page.contains(`width="210mm" height="297mm"`) and page.ends_with("</svg>\n")
-      expect page.contains(`class="page" transform="translate(0 0)"`)
-      expect strips_in(page).size == 6
-    }
-
-    expect strips_in(pages[1])[0] == strips_in(run_command("coast -d 100").stdout)[6]
-  })
-}
-
-test "the saved pages have every part once, and each sets its own paper size" with scenarios {
-  with_tool(() => {
-    options = "earth -d 400 -n 8 --paper letter --pole 10,20"
-    var saved = List<Text>()
-    for index, page in saved_pages(options, "", page_count: 24) {
-      expect page.contains("@page \{ size: 215.9mm 279.4mm; margin: 0 }")
-      expect page.contains(">Page {index + 1} of 24 ") and page.contains("50 mm at true size")
-      for gore in strips_in(page) { saved.push(gore.cut_text("<g transform").0) }
-    }
-
-    printed = run_command(options).stdout
-    expect saved.size == 8 * 3
-    expect saved == strips_in(printed).map(gore => copy gore.cut_text("<g transform").0)
-  })
-}
-
-test "--out replaces pages of the same name, and removes nothing" with scenarios {
-  with_tool(() => {
-    for name in ["page-1-of-2.svg", "page-3-of-3.svg"] { write_file(name, "earlier") }
-    expect run_command("coast -d 100 --out .")
-      == CommandResult { stderr: older_message(1, "page-3-of-3.svg") }
-    expect (read_file("page-1-of-2.svg") else "").starts_with("<svg ")
-    expect read_file("page-3-of-3.svg") == "earlier" and read_file("coast") == coast
-  })
-}
-
 test page_file_name {
   0, 1  => "page-1-of-1.svg"
   8, 12 => "page-09-of-12.svg"
-}
-
-test "a bad coastline leaves the saved pages alone" with scenarios {
-  with_tool(() => {
-    write_file("page-1-of-2.svg", "earlier")
-    expect run_command("-d 100 --out .", input: "0 0\n1\n").exit_code == 1
-    expect read_file("page-1-of-2.svg") == "earlier"
-  })
-}
-
-test "pages that can't be saved are reported" with scenarios {
-  with_tool(() => {
-    expect_incomplete_output(run_command("coast -d 100 --out earth"))
-  })
 }
 
 test "a reader that goes away ends the tool with 141" with scenarios {
@@ -306,18 +220,9 @@ const islands = """
 
   """
 
-// Looks just to the northeast, since a place in whole degrees may be on a strip's outline.
-fn color_near(ball: Ball, pole: Point?, latitude: Int, longitude: Int) -> Text {
-  ball.color_of(tipped(pole, Mark {
-    latitude: F64(latitude) + 0.1,
-    longitude: F64(longitude) + 0.1,
-  }))
-}
-
 fn expect_islands(ball: Ball, pole: Point?) {
-  expect color_near(ball, pole, 30, 10) == land_color
-    and color_near(ball, pole, 2, -2) == land_color
-  expect color_near(ball, pole, 10, 10) == sea_color and color_near(ball, pole, 0, 90) == sea_color
+  expect ball.color_near(pole, 30, 10) == land_color and ball.color_near(pole, 2, -2) == land_color
+  expect ball.color_near(pole, 10, 10) == sea_color and ball.color_near(pole, 0, 90) == sea_color
 }
 
 fn is_all_sea(strip: Str) -> Bool {
@@ -368,7 +273,7 @@ test "a ring around each pole colors even the parts that have no coast" with sce
     strips = saved_strips("-d 600 -n 24 --shade", rings, page_count: 48)
     expect strips.size == 24 * 4
     for parts in strips.chunks(4) { expect is_all_land(parts[0]) and is_all_sea(parts[2]) }
-    expect color_near(Ball { strips, count: 24, diameter: 600 }, none, -80, 10) == land_color
+    expect Ball { strips, count: 24, diameter: 600 }.color_near(none, -80, 10) == land_color
   })
 }
 
@@ -379,11 +284,11 @@ test "a coast may close by way of the pole, or cross itself on the date line" wi
     strips = saved_strips("-d 100 --shade", "{cap}\n{bow_tie}\n19.6 -155.5\n", page_count: 2)
     ball = Ball { strips, count: 12, diameter: 100 }
     for (latitude, longitude) in [(-80, 10), (20, 172), (20, -172)] {
-      expect color_near(ball, none, latitude, longitude) == land_color
+      expect ball.color_near(none, latitude, longitude) == land_color
     }
 
-    expect color_near(ball, none, 28, 180) == sea_color
-      and color_near(ball, none, -60, 10) == sea_color
+    expect ball.color_near(none, 28, 180) == sea_color
+      and ball.color_near(none, -60, 10) == sea_color
   })
 }
 
@@ -404,8 +309,6 @@ test "a blank globe is all sea, and still says that it's blank" with scenarios {
     }
   })
 }
-
-const rivers = "19.6 -155.5\n\n# A river.\n0 10\n20 40\n\n-10 100\n-10 130\n-40 130\n-10 100.001\n"
 
 test "open coastlines are drawn, change no color, and are counted in one line" with scenarios {
   with_tool(() => {
@@ -439,16 +342,14 @@ test "the sample Earth is shaded without a word" with scenarios {
 
     // Siberia, the Sahara, Brazil and Antarctica, and then the Caspian, the Arctic and the Pacific.
     for (latitude, longitude) in [(60, 100), (20, 10), (-10, -50), (-85, 0)] {
-      expect color_near(ball, none, latitude, longitude) == land_color
+      expect ball.color_near(none, latitude, longitude) == land_color
     }
 
     for (latitude, longitude) in [(42, 51), (88, 0), (0, -140)] {
-      expect color_near(ball, none, latitude, longitude) == sea_color
+      expect ball.color_near(none, latitude, longitude) == sea_color
     }
   })
 }
-
-const island = "-40 -50\n-40 50\n40 50\n40 -50\n-40 -50\n"
 
 // Returns the greatest x among a line's corners at a height.
 fn rightmost(line: [(F64, F64)], y: F64) -> F64 {
@@ -558,9 +459,6 @@ test "a gore that fits the paper only without its tab is refused" with scenarios
   })
 }
 
-const triangle = "0 0\n0 20\n20 20\n0 0\n"
-const my_island = "# My island\n-30 -120\n-30 -110\n-40 -115\n-30 -120\n"
-
 test "an island that's put after the sample Earth isn't joined to it" with scenarios {
   with_tool(() => {
     write_file("joined", concat([earth, my_island]))
@@ -595,8 +493,8 @@ test "two loops from one point are both land, without a word" with scenarios {
     loops = "0 0\n10 20\n-10 20\n0 0\n# The other loop.\n10 -20\n-10 -20\n0 0\n"
     strips = saved_strips("-d 100 --shade", loops, page_count: 2)
     ball = Ball { strips, count: 12, diameter: 100 }
-    expect color_near(ball, none, 0, 15) == land_color
-    expect color_near(ball, none, 0, -15) == land_color
+    expect ball.color_near(none, 0, 15) == land_color
+    expect ball.color_near(none, 0, -15) == land_color
   })
 }
 
@@ -621,164 +519,6 @@ test "however maps are joined, the messages are those of a plain model" (
   })
 }
 
-test "CRs beside an LF don't break a coastline that has bare CRs too" with scenarios {
-  with_tool(() => {
-    input = each("0 0\r0 20\r\r\n20 20\r0 0\n", "0 0\n\r0 20\r20 20\n\r0 0\n\r")
-    strips = saved_strips("-d 100 --shade", input, page_count: 2)
-    expect color_near(Ball { strips, count: 12, diameter: 100 }, none, 5, 15) == land_color
-    expect strips == saved_strips("-d 100 --shade", triangle, page_count: 2)
-  })
-}
-
-test "a line of just a space ends a coastline, even between a CR and a CR LF" with scenarios {
-  with_tool(() => {
-    strips = saved_strips("-d 100", "0 0\n0 20\r \r\n20 20\n", page_count: 2)
-    expect strips == saved_strips("-d 100", "0 0\n0 20\n\n20 20\n", page_count: 2)
-  })
-}
-
-test "a mistake among CRs is put on its own line, and nothing is saved" with scenarios {
-  with_tool(() => {
-    input = each("\r\rbad\r", "0 0\n\r0 20\rbad\n", "0 0\r\r\n\r \rbad\r")
-    expect run_command("-d 100 -o pages", input: input)
-      == refused(1, "line 3: expected a latitude and a longitude, such as 51.5 -0.12")
-    expect read_file("pages/page-1-of-2.svg") == none
-  })
-}
-
-table Stray   | text: Str {
-  cr          | "\r"
-  cr_cr_lf    | "\r\r\n"
-  lf          | "\n"
-  lf_cr       | "\n\r"
-  cr_space_cr | "\r \r"
-}
-
-type Strays = List<Stray> where 1 <= it.size <= 8
-
-test "however line endings are mixed, the pages and messages are as with LFs" (
-  maps: SmallMaps,
-  opening: List<Stray>,
-  endings: Strays,
-  has_byte_order_mark: Bool,
-  has_mistake: Bool,
-) with scenarios {
-  with_tool(() => {
-    var input = if has_byte_order_mark { copy "\u{FEFF}" } else { "" }
-    for stray in opening { input.add(stray.text) }
-    for at, line in joined(maps) { input.add("{line.text()}{endings[at % endings.size].text}") }
-    if has_mistake { input.add("bad\r") }
-
-    mixed = run_command("-d 20 -n 3 --shade", input: input)
-    expect mixed.exit_code == if has_mistake { 1 } else { 0 }
-    expect mixed == run_command("-d 20 -n 3 --shade", input: with_lf_endings(input))
-  })
-}
-
-test "a globe that's saved again with tabs says that the first one is still there" with scenarios {
-  with_tool(() => {
-    for _ in 0..2 {
-      expect run_command("earth -d 100 -o pages") == CommandResult {}
-    }
-
-    expect run_command("earth -d 100 -o pages --tab 10")
-      == CommandResult { stderr: older_message(2, "page-1-of-2.svg") }
-  })
-}
-
-test "older pages are counted by their names, and no other file is touched" with scenarios {
-  with_tool(() => {
-    older = ["page-1-of-3.svg", "page-3-of-3.svg", "page-07-of-12.svg"]
-    mine = ["page-1.svg", "page-1-of-3.svg.bak"]
-    write_file("pages/page-1-of-2.svg", "old")
-    for name in older { write_file("pages/{name}", "old") }
-    for name in mine { write_file("pages/{name}", "mine") }
-
-    stderr = older_message(3, "page-07-of-12.svg")
-    for page in saved_pages("-d 100", "0 0\n0 20\n", page_count: 2, stderr: stderr) {
-      expect strips_in(page).size == 6
-    }
-
-    for name in older { expect read_file("pages/{name}") == "old" }
-    for name in mine { expect read_file("pages/{name}") == "mine" }
-  })
-}
-
-table PageNumber | digits: Str {
-  one            | "1"
-  two            | "2"
-  ten            | "10"
-  zero           | "0"
-  padded         | "01"
-  huge           | "99999999999999999999"
-}
-
-// N and M stand for numbers. Only the first of these is a page's name.
-table NameForm | pattern: Str {
-  page         | "page-N-of-M.svg"
-  capital      | "Page-N-of-M.svg"
-  hidden       | ".page-N-of-M.svg"
-  backup       | "page-N-of-M.svg.bak"
-  doubled      | "page-N-of-M.svg.svg"
-  no_extension | "page-N-of-M"
-  no_number    | "page--of-M.svg"
-  no_count     | "page-N-of-.svg"
-  signed       | "page-+N-of-M.svg"
-  lettered     | "page-N-of-Mb.svg"
-  not_ascii    | "page-N٣-of-M.svg"
-  three_parts  | "page-N-of-M-of-M.svg"
-}
-
-data FileName { number: PageNumber, count: PageNumber, other_form: NameForm? }
-
-test "whatever is in the folder stays, and each page that wasn't replaced is counted" (
-  files: List<FileName>,
-  is_two_pages: Bool,
-) with scenarios {
-  with_tool(() => {
-    written = if is_two_pages {
-      ["page-1-of-2.svg", "page-2-of-2.svg"].list()
-    } else {
-      ["page-1-of-1.svg"].list()
-    }
-
-    var kept = List<Text>(), older = List<Text>()
-    for file in files {
-      form = file.other_form else NameForm.page
-      name = form.pattern.replace("N", file.number.digits).replace("M", file.count.digits)
-      write_file("pages/{name}", "old")
-      if written.has(name) { continue }
-
-      kept.push(name)
-      if form == :page { older.push_unique(name) }
-    }
-
-    stderr = if older.min() is some(first) { older_message(older.size, first) } else { "" }
-    options = if is_two_pages { "-d 100" } else { "-d 20 -n 3" }
-    pages = saved_pages(options, "0 0\n", written.size, stderr)
-    expect pages.all(page => page.starts_with("<svg "))
-    for name in kept { expect read_file("pages/{name}") == "old" }
-  })
-}
-
-test "a folder or a broken link with a page's name is counted too" with scenarios {
-  with_tool(() => {
-    write_file("pages/page-2-of-3.svg/page-1-of-3.svg", "old")
-    file_details.make_symlink("gone", "pages/page-3-of-3.svg")
-    expect run_command("coast -d 100 -o pages")
-      == CommandResult { stderr: older_message(2, "page-2-of-3.svg") }
-  })
-}
-
-test "a folder that can be written but not listed is saved to without a word" with scenarios {
-  with_tool(() => {
-    write_file("pages/page-1-of-3.svg", "old")
-    file_details.chmod("pages", 0o300)
-    expect io.list_names("pages") fails io.Error { reason: :denied, .. }
-    expect saved_strips("coast -d 100", "", page_count: 2).size == 12
-  })
-}
-
 test "the sample Earth given twice is all sea, with a line that says why" with scenarios {
   with_tool(() => {
     write_file("twice", concat([earth, earth]))
@@ -786,7 +526,7 @@ test "the sample Earth given twice is all sea, with a line that says why" with s
     // Four of the sample's 40 coastlines are dots, and it has 862 lines.
     strips =
       saved_strips("twice -d 100 --shade", "", page_count: 2, stderr: repeat_message(36, 867))
-    expect color_near(Ball { strips, count: 12, diameter: 100 }, none, 60, 100) == sea_color
+    expect Ball { strips, count: 12, diameter: 100 }.color_near(none, 60, 100) == sea_color
     expect run_command("twice -d 100 -o plain") == CommandResult {}
   })
 }
@@ -796,7 +536,7 @@ test "a repeated island is counted once it's rounded, and a repeated dot isn't" 
     again = "# The same island.\n0 0\n0 20.0001\n20 20\n0 0\n"
     input = "{triangle}\n19.6 -155.5\n\n19.6 -155.5\n\n{again}"
     strips = saved_strips("-d 100 --shade", input, page_count: 2, stderr: repeat_message(1, 11))
-    expect color_near(Ball { strips, count: 12, diameter: 100 }, none, 5, 15) == sea_color
+    expect Ball { strips, count: 12, diameter: 100 }.color_near(none, 5, 15) == sea_color
   })
 }
 

@@ -146,6 +146,12 @@ pub fn Ball.color_of(self, place: Mark) -> Text {
   color_at(@strips[strip], x, y)
 }
 
+// Returns the color of a place on the map, on a ball that has `pole` on top. It looks just to the
+// northeast, since a place in whole degrees may be on a strip's outline.
+pub fn Ball.color_near(self, pole: Point?, latitude: Int, longitude: Int) -> Text {
+  @color_of(tipped(pole, Mark { latitude: F64(latitude) + 0.1, longitude: F64(longitude) + 0.1 }))
+}
+
 // An outline is rounded and drawn in straight steps, so a place on a seam or a cut can fall up to
 // 0.01 mm outside it. That's well within its ink.
 pub fn Ball.is_just_outside(self, place: Mark) -> Bool {
