@@ -198,3 +198,18 @@ pub fn label_of(strip: Str) -> Label {
     baseline: to_number(between(element, ` y="`, `"`)),
   }
 }
+
+pub fn is_all_sea(strip: Str) -> Bool {
+  strip.contains("fill=\"{sea_color}\"") and not strip.contains(land_color)
+}
+
+pub fn is_all_land(strip: Str) -> Bool {
+  middle = height_of(strip) / 2.0
+
+  // These spots are just inside the outline, all the way around, and then further in.
+  outline_of(strip).all(
+    ((x, y)) => [0.99, 0.5].all(
+      scale => color_at(strip, x * scale, middle + (y - middle) * scale) == land_color
+    )
+  )
+}
