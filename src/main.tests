@@ -1,10 +1,10 @@
 // These tests run the real main on a simulated machine. They cover a plain globe, its labels, the
 // pole and mistakes. Those in command/ do the same for one subject each.
 import server/scenarios { run_command, start_command, write_file }
-import ./command/expected { bad_latitude, refused, too_wide }
-import ./command/maps { coast, earth }
-import ./command/saved { saved_strips }
-import ./measure { label_of, strips_in, tipped }
+import ./command/expected { bad_latitude, bad_pole, refused, too_wide }
+import ./command/maps { coast, earth, triangle }
+import ./command/saved { saved_pages, saved_strips }
+import ./measure { label_of, strips_in }
 
 // The machine has two maps on its disk, in the files "coast" and "earth".
 pub fn with_tool(scene: fn()) {
@@ -108,6 +108,14 @@ test "the pole in its usual place changes nothing" with scenarios {
   })
 }
 
+test "the pole in its usual place saves the same shaded pages, without a word" with scenarios {
+  with_tool(() => {
+    options = "- -d 8cm --paper a3 --shade"
+    expect saved_pages("{options} --pole 90,45", triangle, page_count: 1)
+      == saved_pages(options, triangle, page_count: 1)
+  })
+}
+
 test "a moved pole draws a place where the tipped globe has it" with scenarios {
   with_tool(() => {
     tipped = run_command("-d 100 --pole -90,0", input: "20 40\n").stdout
@@ -132,10 +140,7 @@ test "--pole takes the latitude first, and the footer names it" with scenarios {
 
 test "a pole that isn't a place is refused" with scenarios {
   with_tool(() => {
-    expect run_command("coast -d 100 --pole {each("91,0", "45", "north,0")}") == refused(
-      2,
-      "--pole must be a latitude from -90 to 90 and a longitude, such as 66.5,-20 (see --help)",
-    )
+    expect run_command("coast -d 100 --pole {each("91,0", "45", "north,0")}") == bad_pole()
   })
 }
 

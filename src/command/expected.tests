@@ -19,6 +19,20 @@ pub fn too_wide(millimeters: Str) -> CommandResult {
   )
 }
 
+pub fn too_wide_with_tab(millimeters: Str) -> CommandResult {
+  refused(
+    2,
+    "a gore would be {millimeters} mm wide with its tab, which doesn't fit a4 paper: use more gores, a narrower --tab or larger paper",
+  )
+}
+
+pub fn bad_pole() -> CommandResult {
+  refused(
+    2,
+    "--pole must be a latitude from -90 to 90 and a longitude, such as 66.5,-20 (see --help)",
+  )
+}
+
 // The rest of the one line is the system's own reason.
 pub fn expect_incomplete_output(result: CommandResult) {
   expect result.exit_code == 3 and result.stderr.count("\n") == 1

@@ -4,8 +4,10 @@ import io
 import server/scenarios { CommandResult, read_file, run_command, write_file }
 import ../main { with_tool }
 import ../measure { strips_in }
-import ./expected { expect_incomplete_output, older_message }
-import ./maps { coast }
+import ./expected {
+  bad_latitude, bad_pole, expect_incomplete_output, older_message, refused, too_wide_with_tab,
+}
+import ./maps { coast, my_island, triangle }
 import ./saved { pages_in_folder, saved_pages, saved_strips }
 
 test "--out saves each page as an SVG file of its own" with scenarios {
@@ -49,6 +51,36 @@ test "--out replaces pages of the same name, and removes nothing" with scenarios
   })
 }
 
+test "twelve pages are numbered from 01, and the last replaces the file of its name"
+    with scenarios {
+  with_tool(() => {
+    write_file("coast.txt", "10.5,-20\n12, 15.25  # A cape.\n-8 350\n10.5 , -20\n")
+    for name in ["page-12-of-12.svg", "page-18-of-18.svg"] { write_file("pages/{name}", "old") }
+
+    options = "coast.txt --diameter 12in --gores 18 --paper letter --tab 3"
+    stderr = older_message(1, "page-18-of-18.svg")
+    for page in saved_pages(options, "", page_count: 12, stderr: stderr) {
+      expect page.contains(`width="215.9mm" height="279.4mm"`)
+    }
+
+    names = io.list_names("pages")
+    expect names.size == 13 and names[0] == "page-01-of-12.svg"
+  })
+}
+
+test "a run that's refused gives its one error, and doesn't make the folder" with scenarios {
+  with_tool(() => {
+    // The first of these latitudes rounds to 90, and the second to 90.001.
+    expect run_command("-d 100 -o pages", input: "90.0004 0\n90.0005 0\n") == bad_latitude(2)
+    expect run_command("missing.txt -d 100 -o pages", input: "")
+      == refused(2, `"missing.txt": no such file or folder`)
+    expect run_command("-d 100 --pole 91,0 -o pages", input: triangle) == bad_pole()
+    expect run_command("-d 60 -n 1 --tab 2 -o pages", input: triangle)
+      == too_wide_with_tab("190.496")
+    expect not io.exists("pages")
+  })
+}
+
 test "a bad coastline leaves the saved pages alone" with scenarios {
   with_tool(() => {
     write_file("page-1-of-2.svg", "earlier")
@@ -60,6 +92,14 @@ test "a bad coastline leaves the saved pages alone" with scenarios {
 test "pages that can't be saved are reported" with scenarios {
   with_tool(() => {
     expect_incomplete_output(run_command("coast -d 100 --out earth"))
+  })
+}
+
+test "a file that has the folder's name is kept, and only the error is given" with scenarios {
+  with_tool(() => {
+    write_file("pages", "This is a file.")
+    expect_incomplete_output(run_command("-d 100 --shade -o pages", input: "{triangle}{my_island}"))
+    expect read_file("pages") == "This is a file."
   })
 }
 

@@ -2,7 +2,7 @@
 import server/scenarios { read_file, run_command }
 import ../main { with_tool }
 import ../measure { color_at, height_of, outline_of, tabs_of }
-import ./expected { blank_message, refused }
+import ./expected { blank_message, refused, too_wide_with_tab }
 import ./maps { island }
 import ./saved { saved_strips }
 
@@ -107,9 +107,6 @@ test "a tab that isn't a length from 1 to 20 mm is refused, and nothing is saved
 test "a gore that fits the paper only without its tab is refused" with scenarios {
   with_tool(() => {
     expect run_command("coast -d 60 -n 1 --tab 1.5").exit_code == 0
-    expect run_command("coast -d 60 -n 1 --tab 2") == refused(
-      2,
-      "a gore would be 190.496 mm wide with its tab, which doesn't fit a4 paper: use more gores, a narrower --tab or larger paper",
-    )
+    expect run_command("coast -d 60 -n 1 --tab 2") == too_wide_with_tab("190.496")
   })
 }
