@@ -8,6 +8,7 @@ import ./joins
 import ./land
 import ./layout { Layout, Paper }
 import ./lengths { Length, TabLength, in_millimeters }
+import ./page_files
 import ./pages { Booklet }
 import ./points { Point, in_degrees }
 
@@ -110,31 +111,11 @@ fn read_coastlines(path: Path?) -> CoastFile {
   parser.finish()
 }
 
-// The names sort in order, and tell these pages from those that a longer run left in the folder.
-fn page_file_name(page: Int, page_count: Int) -> Text {
-  "page-{(page + 1).zero_pad("{page_count}".size)}-of-{page_count}.svg"
-}
-
-// Whether a name has the form of a page's, with any digits for its two numbers.
-fn is_page_file_name(name: Str) -> Bool {
-  numbers = name.strip_prefix("page-")?.strip_suffix(".svg") else return false
-  (page, some(count)) = numbers.cut_text("-of-") else return false
-  [page, count].all(number => not number.is_empty() and number.bytes.all(byte => byte.is_digit()))
-}
-
 fn write_pages(booklet: Booklet, out: Path?) {
-  page_count = booklet.layout.page_count()
-  folder = out else {
-    io.with_stdout(add => booklet.write_svg(0, page_count, add))
-    return
-  }
-
-  io.make_folders(folder)
-  for page in 0..page_count {
-    io.save_with(
-      "{folder}/{page_file_name(page, page_count)}",
-      fill: add => booklet.write_svg(page, page + 1, add),
-    )
+  if out is some(folder) {
+    page_files.save(booklet, folder)
+  } else {
+    io.with_stdout(add => booklet.write_svg(0, booklet.layout.page_count(), add))
   }
 }
 
@@ -158,11 +139,7 @@ fn report_early_close(file: CoastFile) {
   }
 }
 
-fn report_older_pages(folder: Path, page_count: Int) {
-  // The pages are saved by now, so it's no failure if the folder can't be listed.
-  names = io.list_names(folder) catch _ { return }
-  written = Set.of(List.filled_by(page_count, page => page_file_name(page, page_count)))
-  older = names.filter(name => is_page_file_name(name) and not written.has(name))
+fn report_older_pages(older: [Text]) {
   first = older.min() else return
   io.print_error("gores: older pages are still in the folder: {older.size}, such as {first}")
 }
@@ -195,7 +172,7 @@ fn run(options: Options) {
   if options.shade { report_open_coastlines(file) }
   report_early_close(file)
   if options.out is some(folder) {
-    report_older_pages(folder.path(), booklet.layout.page_count())
+    report_older_pages(page_files.find_older(booklet, folder.path()))
   }
 
   if options.shade { report_repeats(file) }

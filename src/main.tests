@@ -162,8 +162,3 @@ test "a reader that goes away ends the tool with 141" with scenarios {
     expect process.wait_for_exit(1m) == 141
   })
 }
-
-test page_file_name {
-  0, 1  => "page-1-of-1.svg"
-  8, 12 => "page-09-of-12.svg"
-}
