@@ -4,10 +4,9 @@ import io
 import system
 import ./coast_file { BadLine, CoastFile }
 import ./gores
-import ./joins
-import ./land
 import ./layout { Layout, Paper }
 import ./lengths { Length, TabLength, in_millimeters }
+import ./messages
 import ./page_files
 import ./pages { Booklet }
 import ./points { Point, in_degrees }
@@ -119,40 +118,6 @@ fn write_pages(booklet: Booklet, out: Path?) {
   }
 }
 
-// An open coastline may be a river, or an island that was meant to be closed.
-fn report_open_coastlines(file: CoastFile) {
-  first = file.coastlines.find_where(coastline => not land.is_closed(coastline)) else return
-  count = file.coastlines.count(coastline => not land.is_closed(coastline))
-  line = file.line_of(first, 0)
-  io.print_error("gores: open coastlines aren't shaded: {count}, the first on line {line}")
-}
-
-// The line that goes on from there may be meant, so it's still drawn.
-fn report_early_close(file: CoastFile) {
-  for index, coastline in file.coastlines {
-    point = joins.find_early_close(coastline) else continue
-    line = file.line_of(index, point)
-    io.print_error(
-      "gores: a coastline closes on line {line} and then goes on: is a blank line missing?"
-    )
-    return
-  }
-}
-
-fn report_older_pages(older: [Text]) {
-  first = older.min() else return
-  io.print_error("gores: older pages are still in the folder: {older.size}, such as {first}")
-}
-
-fn report_repeats(file: CoastFile) {
-  repeats = joins.find_repeats(file.coastlines)
-  first = repeats.first() else return
-  line = file.line_of(first, 0)
-  io.print_error(
-    "gores: repeated coastlines swap land and sea: {repeats.size}, the first on line {line}"
-  )
-}
-
 fn run(options: Options) {
   // No message comes until all of the pages are out.
   claim before io.print_error(_) { write_pages returned _ }
@@ -160,22 +125,15 @@ fn run(options: Options) {
   plan = plan_layout(options)
   file = read_coastlines(options.file?.path())
   booklet = Booklet(plan, options.pole?.place, file.coastlines, options.shade)
-  write_pages(booklet, options.out?.path()) catch e {
+  out = options.out?.path()
+  write_pages(booklet, out) catch e {
     fail Failure { exit_code: lost_output, message: "the output is incomplete: {e}" }
   }
 
-  // A blank globe is good for drawing on, but it may mean that a command before the pipe failed.
-  if file.coastlines.is_empty() {
-    io.print_error("gores: no coastlines were given, so the globe is blank")
+  older_pages = if out is some(folder) { page_files.find_older(booklet, folder) } else { [] }
+  for message in messages.after_pages(file, options.shade, older_pages) {
+    io.print_error("gores: {message}")
   }
-
-  if options.shade { report_open_coastlines(file) }
-  report_early_close(file)
-  if options.out is some(folder) {
-    report_older_pages(page_files.find_older(booklet, folder.path()))
-  }
-
-  if options.shade { report_repeats(file) }
 }
 
 fn main() -> u8 {

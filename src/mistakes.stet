@@ -1,6 +1,16 @@
-// Finds the mistakes that come of joining maps, and that would spoil a globe without a word.
+// Searches a map for likely mistakes, which could spoil a globe without a word.
 import ./land { is_closed }
 import ./points { Coastline, Point, is_same_place }
+
+// Returns the indexes of the coastlines that aren't closed.
+pub fn find_open(coastlines: [Coastline]) -> List<Int> {
+  var open = List<Int>()
+  for at, coastline in coastlines {
+    if not is_closed(coastline) { open.push(at) }
+  }
+
+  open
+}
 
 spec fn has_come_back(coastline: [Point], at: Int) -> Bool {
   0 <= at < coastline.size

@@ -2,6 +2,11 @@ import ./coast_file { parse_point }
 
 fn coast(points: Str) -> Coastline { points.split(';').map(point => parse_point(point)) }
 
+test "a coastline is open unless it ends where it starts, as a dot does" {
+  (river, island) = (coast("0 0; 0 20"), coast("0 0; 0 20; 20 20; 0 360"))
+  expect find_open([river, island, coast("5 5"), river]) == [0, 3]
+}
+
 test "a coastline closes early where it first comes back, if it ends open" {
   expect find_early_close(coast("0 30; 0 0; 0 30; 5 5; 0 30; 6 6")) == 2
   expect find_early_close(coast("0 0; 0 360; 5 5; 0 -720; 6 6")) == 3
