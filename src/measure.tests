@@ -7,24 +7,6 @@ import ./points { Point }
 // A place on the ball, in degrees.
 pub data Mark { latitude: F64, longitude: F64 }
 
-pub fn between(text: Str, opening: Str, closing: Str) -> Text {
-  rest = text.cut_text(opening).1 else panic("the SVG has no {opening}")
-  rest.cut_text(closing).0
-}
-
-pub fn to_number(text: Str) -> F64 { text.to_float() else panic("{text} isn't a number") }
-
-// Returns the corners of a path that's made of M and L commands, as (x, y).
-pub fn corners(path: Str) -> List<(F64, F64)> {
-  commands = path.replace("M", " ").replace("L", " ").replace("Z", "")
-  commands.words().map(pair => {
-    (x, y) = pair.cut(',')
-    (to_number(x), to_number(y else ""))
-  })
-}
-
-pub fn strips_in(svg: Str) -> List<Str> { copy svg.split_text(`<g class="gore"`).list()[1..] }
-
 pub fn mark_of(point: Point) -> Mark {
   Mark {
     latitude: F64(point.latitude) / 1000.0,
@@ -78,6 +60,37 @@ pub fn is_along(line: [Vec3<F64>], position: Vec3<F64>) -> Bool {
   false
 }
 
+pub fn between(text: Str, opening: Str, closing: Str) -> Text {
+  rest = text.cut_text(opening).1 else panic("the SVG has no {opening}")
+  rest.cut_text(closing).0
+}
+
+pub fn to_number(text: Str) -> F64 { text.to_float() else panic("{text} isn't a number") }
+
+// Returns the corners of a path that's made of M and L commands, as (x, y).
+pub fn corners(path: Str) -> List<(F64, F64)> {
+  commands = path.replace("M", " ").replace("L", " ").replace("Z", "")
+  commands.words().map(pair => {
+    (x, y) = pair.cut(',')
+    (to_number(x), to_number(y else ""))
+  })
+}
+
+pub fn pages_in(svg: Str) -> List<Str> { copy svg.split_text(`<g class="page"`).list()[1..] }
+
+pub fn strips_in(svg: Str) -> List<Str> { copy svg.split_text(`<g class="gore"`).list()[1..] }
+
+// Returns how far the first group in some markup is moved. It fails on one that's also scaled.
+pub fn offset_of(group: Str) -> (F64, F64) {
+  (x, y) = between(group, `transform="translate(`, `)"`).cut(' ')
+  (to_number(x), to_number(y else ""))
+}
+
+// Returns the lines that draw a strip, without those that place it or give its caption.
+pub fn drawing_of(strip: Str) -> List<Text> {
+  between(strip, "\n", "</g>").lines().map(line => copy line)
+}
+
 pub fn outline_of(strip: Str) -> List<(F64, F64)> {
   corners(between(strip, `class="outline" d="`, `"`))
 }
@@ -90,6 +103,91 @@ pub fn tabs_of(strip: Str) -> List<List<(F64, F64)>> {
 
 pub fn height_of(strip: Str) -> F64 {
   outline_of(strip).map(corner => corner.1).max_by(y => y) else 0.0
+}
+
+pub fn width_of(strip: Str) -> F64 {
+  across = outline_of(strip).map(corner => corner.0).sorted_by(x => x)
+  (across[across.size - 1] - across[0]).round_to(3)
+}
+
+// Returns each x at which an outline reaches a height, from west to east.
+pub fn crossings(outline: [(F64, F64)], y: F64) -> List<F64> {
+  var found = List<F64>()
+  for at, (x1, y1) in outline {
+    (x2, y2) = outline[(at + 1) % outline.size]
+    if y1 != y2 and min(y1, y2) <= y <= max(y1, y2) {
+      found.push(x1 + (x2 - x1) * (y - y1) / (y2 - y1))
+    }
+  }
+
+  found.sorted_by(x => x)
+}
+
+// The upright rectangle around a strip, its tabs and its caption, on their page.
+pub data Extent { left: F64, right: F64, top: F64, bottom: F64 }
+
+// A caption is up to 26 mm wide. It has the 9 mm below the outline, and 1 mm below its second line.
+pub fn extent_of(strip: Str) -> Extent {
+  (x, y) = offset_of(strip)
+  drawn = outline_of(strip) + tabs_of(strip).flat_map(tab => tab)
+  across = (drawn.map(corner => corner.0) + [-13.0, 13.0]).sorted_by(value => value)
+  baselines = strip.split_text(`<text y="`).list()[1..].map(text => to_number(text.cut('"').0))
+
+  // The caption's first line is 2.8 mm high, and isn't on the strip or on a tab.
+  expect drawn.all(corner => 0.0 <= corner.1 < baselines[0] - 2.8)
+  Extent {
+    left: x + across[0],
+    right: x + across[across.size - 1],
+    top: y,
+    bottom: y + max(height_of(strip) + 9.0, baselines[1] + 1.0),
+  }
+}
+
+// A label's text is centered on its strip.
+pub data Label { text: Text, font_size: F64, baseline: F64 }
+
+pub fn label_of(strip: Str) -> Label {
+  expect strip.count(`class="label"`) == 1
+  element = between(strip, `<text class="label"`, "/text>")
+  Label {
+    text: between(element, ">", "<"),
+    font_size: to_number(between(element, ` font-size="`, `"`)),
+    baseline: to_number(between(element, ` y="`, `"`)),
+  }
+}
+
+// Returns the corners of each stroke of a strip's coast. The pen lifts between strokes.
+pub fn strokes_in(strip: Str) -> List<List<(F64, F64)>> {
+  var strokes = List<List<(F64, F64)>>()
+  for line in strip.lines().filter(each_line => each_line.contains(`class="coast"`)) {
+    for stroke in between(line, ` d="M`, `"`).split('M') { strokes.push(corners(stroke)) }
+  }
+
+  strokes
+}
+
+// Returns points along a strip's coast, at most a twentieth of a degree apart.
+pub fn coast_points(strip: Str) -> List<(F64, F64)> {
+  var points = List<(F64, F64)>()
+  for stroke in strokes_in(strip) {
+    for at in 1..stroke.size {
+      ((x1, y1), (x2, y2)) = (stroke[at - 1], stroke[at])
+      for step in 0..=20 {
+        points.push((x1 + (x2 - x1) * F64(step) / 20.0, y1 + (y2 - y1) * F64(step) / 20.0))
+      }
+    }
+  }
+
+  points
+}
+
+pub fn land_rings_in(strip: Str) -> List<List<(F64, F64)>> {
+  var rings = List<List<(F64, F64)>>()
+  for line in strip.lines().filter(each_line => each_line.contains(`class="land"`)) {
+    for ring in between(line, ` d="M`, `"`).split('M') { rings.push(corners(ring)) }
+  }
+
+  rings
 }
 
 // Returns each x at which a closed path passes a height, with 1 if it's going down and -1 if up.
@@ -123,6 +221,21 @@ pub fn color_at(strip: Str, x: F64, y: F64) -> Text {
 
 pub const land_color = "#e4dca8"
 pub const sea_color = "#e6f3fb"
+
+pub fn is_all_sea(strip: Str) -> Bool {
+  strip.contains("fill=\"{sea_color}\"") and not strip.contains(land_color)
+}
+
+pub fn is_all_land(strip: Str) -> Bool {
+  middle = height_of(strip) / 2.0
+
+  // These spots are just inside the outline, all the way around, and then further in.
+  outline_of(strip).all(
+    ((x, y)) => [0.99, 0.5].all(
+      scale => color_at(strip, x * scale, middle + (y - middle) * scale) == land_color
+    )
+  )
+}
 
 // The strips of a whole globe, in the printed order. The diameter is in millimeters.
 pub data Ball { strips: List<Text>, count: Int, diameter: Int }
@@ -175,41 +288,4 @@ pub fn is_near(strokes: [List<(F64, F64)>], x: F64, y: F64, reach: F64) -> Bool 
   }
 
   false
-}
-
-pub fn land_rings_in(strip: Str) -> List<List<(F64, F64)>> {
-  var rings = List<List<(F64, F64)>>()
-  for line in strip.lines().filter(each_line => each_line.contains(`class="land"`)) {
-    for ring in between(line, ` d="M`, `"`).split('M') { rings.push(corners(ring)) }
-  }
-
-  rings
-}
-
-// A label's text is centered on its strip.
-pub data Label { text: Text, font_size: F64, baseline: F64 }
-
-pub fn label_of(strip: Str) -> Label {
-  expect strip.count(`class="label"`) == 1
-  element = between(strip, `<text class="label"`, "/text>")
-  Label {
-    text: between(element, ">", "<"),
-    font_size: to_number(between(element, ` font-size="`, `"`)),
-    baseline: to_number(between(element, ` y="`, `"`)),
-  }
-}
-
-pub fn is_all_sea(strip: Str) -> Bool {
-  strip.contains("fill=\"{sea_color}\"") and not strip.contains(land_color)
-}
-
-pub fn is_all_land(strip: Str) -> Bool {
-  middle = height_of(strip) / 2.0
-
-  // These spots are just inside the outline, all the way around, and then further in.
-  outline_of(strip).all(
-    ((x, y)) => [0.99, 0.5].all(
-      scale => color_at(strip, x * scale, middle + (y - middle) * scale) == land_color
-    )
-  )
 }

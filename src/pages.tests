@@ -5,9 +5,10 @@ import ./atlas { Corner, Sketch, coastlines_of, is_land, is_on_coast, scattered_
 import ./layout { Paper }
 import ./lengths { TabLength }
 import ./measure {
-  Ball, Label, Mark, label_of, land_color, sea_color, between, corners, distance, height_of,
-  is_along, is_near, land_rings_in, mark_of, outline_of, places_along, position_of, strips_in,
-  tabs_of, tipped, to_number,
+  Ball, Label, Mark, between, coast_points, corners, crossings, distance, drawing_of, extent_of,
+  height_of, is_along, is_near, label_of, land_color, land_rings_in, mark_of, offset_of, outline_of,
+  pages_in, places_along, position_of, sea_color, strips_in, strokes_in, tabs_of, tipped, to_number,
+  width_of,
 }
 import ./points { Latitude }
 
@@ -17,16 +18,6 @@ fn printed_pages(booklet: Booklet, first: Int, end: Int) -> Text {
   var svg = List<u8>()
   booklet.write_svg(first, end, bytes => svg.extend(bytes))
   svg.into_text() else panic("the SVG isn't UTF-8")
-}
-
-// Returns the corners of each stroke of a strip's coast. The pen lifts between strokes.
-fn strokes_in(strip: Str) -> List<List<(F64, F64)>> {
-  var strokes = List<List<(F64, F64)>>()
-  for line in strip.lines().filter(each_line => each_line.contains(`class="coast"`)) {
-    for stroke in between(line, ` d="M`, `"`).split('M') { strokes.push(corners(stroke)) }
-  }
-
-  strokes
 }
 
 // Returns the strokes of all the coast, where they land once the strips are glued on in the printed
@@ -276,14 +267,6 @@ fn sheet_top(paper: Paper, sheet: Int) -> F64 {
   (F64(sheet) * pixels_per_sheet(paper) * 25_400.0 / 96.0).floor() / 1000.0
 }
 
-fn pages_in(svg: Str) -> List<Str> { copy svg.split_text(`<g class="page"`).list()[1..] }
-
-// Returns how far the first group in some markup is moved. It fails on one that's also scaled.
-fn offset_of(group: Str) -> (F64, F64) {
-  (x, y) = between(group, `transform="translate(`, `)"`).cut(' ')
-  (to_number(x), to_number(y else ""))
-}
-
 test "a unit is a millimeter, and each page prints on one sheet with no scaling" {
   paper = each(Paper.all)
   (width, height) = sheet_size(paper)
@@ -335,20 +318,6 @@ test "every page has a line that's 50 mm long, inside the margins and below the 
   }
 }
 
-// The upright rectangle around a strip's outline and the 9 mm for its caption, on its page.
-data Extent { left: F64, right: F64, top: F64, bottom: F64 }
-
-fn extent_of(strip: Str) -> Extent {
-  (x, y) = offset_of(strip)
-  across = outline_of(strip).map(corner => x + corner.0)
-  Extent {
-    left: across.min_by(value => value) else x,
-    right: across.max_by(value => value) else x,
-    top: y,
-    bottom: y + height_of(strip) + 9.0,
-  }
-}
-
 type ManyGores = Int where 22 <= it <= 40
 type GiantGlobe = Int where 100 <= it <= 1300
 
@@ -368,6 +337,18 @@ test "however many pages a browser prints, each gore is inside the margins of it
   }
 }
 
+// The strips of a page are inside its margins and above its footer, and are over 2 mm apart.
+fn expect_room_for_strips(paper: Paper, page: Str) {
+  (width, height) = sheet_size(paper)
+  extents = strips_in(page).map(strip => extent_of(strip))
+  for at, a in extents {
+    // The footer takes the last 8 mm above the margin.
+    expect 9.999 <= a.left and a.right <= width - 9.999
+    expect 10.0 <= a.top and a.bottom <= height - 18.0
+    for b in extents[..at] { expect a.left > b.right + 2.0 or a.top > b.bottom + 2.0 }
+  }
+}
+
 type AnyGores = Int where 8 <= it <= 30
 type AnyGlobe = Int where 5 <= it <= 450
 
@@ -377,18 +358,9 @@ test "each part of each gore is printed once, under its own name and clear of th
   diameter: AnyGlobe,
 ) {
   layout = Layout(paper, count, diameter * mm)
-  (width, height) = sheet_size(paper)
   var labels = List<Text>(), expected = List<Text>()
   for page in pages_in(printed(Booklet(layout, none, []))) {
-    extents = strips_in(page).map(strip => extent_of(strip))
-    for at, a in extents {
-      expect 9.999 <= a.left
-        and a.right <= width - 9.999
-        and 10.0 <= a.top
-        and a.bottom <= height - 10.0
-      for b in extents[..at] { expect a.left > b.right + 2.0 or a.top > b.bottom + 2.0 }
-    }
-
+    expect_room_for_strips(paper, page)
     for strip in strips_in(page) { labels.push(copy label_of(strip).text) }
   }
 
@@ -399,11 +371,6 @@ test "each part of each gore is printed once, under its own name and clear of th
   }
 
   expect labels == expected
-}
-
-fn width_of(strip: Str) -> F64 {
-  extent = extent_of(strip)
-  (extent.right - extent.left).round_to(3)
 }
 
 // Returns a globe whose last gore, which has the longest labels, is `width` micrometers across and
@@ -458,19 +425,6 @@ test "a strip that's barely 10 mm wide has a label of 2 mm, even if only its end
   for count in 1..=99 {
     expect_legible_labels(globe_of(paper, count, width, (-50_000, 50_000)))
   }
-}
-
-// Returns each x at which an outline reaches a height, from west to east.
-fn crossings(outline: [(F64, F64)], y: F64) -> List<F64> {
-  var found = List<F64>()
-  for at, (x1, y1) in outline {
-    (x2, y2) = outline[(at + 1) % outline.size]
-    if y1 != y2 and min(y1, y2) <= y <= max(y1, y2) {
-      found.push(x1 + (x2 - x1) * (y - y1) / (y2 - y1))
-    }
-  }
-
-  found.sorted_by(x => x)
 }
 
 // A label's ink is sized as digits of DejaVu Sans or Verdana, the widest of the usual fonts. It
@@ -533,21 +487,6 @@ test "a label that coast drives toward a pole stays inside a small outline" {
       expect_labels_inside(globe_of(:a4, count, width, (reach, -90_000)))
     }
   }
-}
-
-// Returns points along a strip's coast, at most a twentieth of a degree apart.
-fn coast_points(strip: Str) -> List<(F64, F64)> {
-  var points = List<(F64, F64)>()
-  for stroke in strokes_in(strip) {
-    for at in 1..stroke.size {
-      ((x1, y1), (x2, y2)) = (stroke[at - 1], stroke[at])
-      for step in 0..=20 {
-        points.push((x1 + (x2 - x1) * F64(step) / 20.0, y1 + (y2 - y1) * F64(step) / 20.0))
-      }
-    }
-  }
-
-  points
 }
 
 type SmallGlobe = Int where 40 <= it <= 160
@@ -757,54 +696,21 @@ test "at any size, the east tab narrows with its gore, and the one below follows
   }
 }
 
-// The upright rectangle around a strip, its tabs and its caption, which is up to 26 mm wide.
-fn extent_with_tabs(strip: Str) -> Extent {
-  (x, y) = offset_of(strip)
-  drawn = outline_of(strip) + tabs_of(strip).flat_map(tab => tab)
-  across = (drawn.map(corner => corner.0) + [-13.0, 13.0]).sorted_by(value => value)
-  baselines = strip.split_text(`<text y="`).list()[1..].map(text => to_number(text.cut('"').0))
-
-  // The caption's first line is 2.8 mm high, and isn't on a tab.
-  expect drawn.all(corner => 0.0 <= corner.1 < baselines[0] - 2.8)
-  Extent {
-    left: x + across[0],
-    right: x + across[across.size - 1],
-    top: y,
-    bottom: y + baselines[1] + 1.0,
-  }
-}
-
-fn expect_room_for_tabs(layout: Layout) {
-  (width, height) = sheet_size(layout.paper)
-  for page in pages_in(printed(Booklet(layout, none, []))) {
-    extents = strips_in(page).map(strip => extent_with_tabs(strip))
-    for at, a in extents {
-      // The footer takes the last 8 mm above the margin.
-      expect 9.999 <= a.left and a.right <= width - 9.999
-      expect 10.0 <= a.top and a.bottom <= height - 18.0
-      for b in extents[..at] { expect a.left > b.right + 2.0 or a.top > b.bottom + 2.0 }
-    }
-  }
-}
-
 test "tabs are inside the margins, and clear of captions and of other strips" (
   paper: Paper,
   count: AnyGores,
   diameter: AnyGlobe,
   tab: TabLength,
 ) {
-  expect_room_for_tabs(Layout(paper, count, min(diameter, 50 * count) * mm, tab))
+  layout = Layout(paper, count, min(diameter, 50 * count) * mm, tab)
+  for page in pages_in(printed(Booklet(layout, none, []))) { expect_room_for_strips(paper, page) }
 }
 
 test "tabs stay on a page that their strip fills" {
   // These are the widest gore, the tallest whole one, the tallest in two parts and the smallest.
   (count, diameter) = each((1, 54_112), (12, 165_520), (12, 305_570), (12, 305_580), (12, 1))
-  expect_room_for_tabs(Layout(:a4, count, diameter, 20 * mm))
-}
-
-// Returns the lines that draw a strip, without those that place it or give its caption.
-fn drawing_of(strip: Str) -> List<Text> {
-  between(strip, "\n", "</g>").lines().map(line => copy line)
+  layout = Layout(:a4, count, diameter, 20 * mm)
+  for page in pages_in(printed(Booklet(layout, none, []))) { expect_room_for_strips(:a4, page) }
 }
 
 test "tabs add dashed black lines to a strip, and nothing else" (
