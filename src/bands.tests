@@ -1,6 +1,4 @@
-fn at(latitude: Int, longitude: Int) -> Point {
-  Point { latitude: latitude * 1000, longitude: longitude * 1000 }
-}
+import ./points { at }
 
 fn in_three_parts(start: Point, end: Point) -> List<(Point, Point)?> {
   List.filled_by(3, part => {

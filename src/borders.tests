@@ -1,11 +1,8 @@
 import ./atlas { Corner, Sketch, coastlines_of, is_land, is_on_coast, scattered_places }
 import ./bands { band_of }
+import ./gores { FewGores }
 import ./measure { Mark, tipped }
-import ./points { Coastline }
-
-fn at(latitude: Int, longitude: Int) -> Point {
-  Point { latitude: latitude * 1000, longitude: longitude * 1000 }
-}
+import ./points { Coastline, at }
 
 // Returns the rings on the strip that's from 30 to 60 degrees east, and from 30 south to 30 north.
 fn rings_on_strip(coastlines: [Coastline]) -> List<List<Point>> {
@@ -50,7 +47,6 @@ fn is_inside(rings: [List<Point>], latitude: F64, longitude: F64) -> Bool {
   crossings % 2 == 1
 }
 
-type FewGores = Int where 1 <= it <= 13
 type FewParts = Int where 1 <= it <= 6
 
 test "a strip's rings close, and hold its land and nothing else" (

@@ -1,5 +1,5 @@
 import ./map_text { with_lf_endings }
-import ./points { Degrees }
+import ./points { Degrees, at, at_millidegrees }
 
 fn parse(text: [u8]) -> List<Coastline> { parse_file(text).coastlines }
 
@@ -9,21 +9,19 @@ fn parse_file(text: [u8]) -> CoastFile {
   parser.finish()
 }
 
-fn at(latitude: Latitude, longitude: Int) -> Point { Point { latitude, longitude } }
-
 test parse_point {
-  "51.5 -0.12"           => at(51_500, -120)
-  " -90,\t+725 "         => at(-90_000, 725_000)
-  "1.2344 -1.2346"       => at(1234, -1235)
-  "0.0005 -0.0005"       => at(1, -1)
-  "90.0000001 1e-05"     => at(90_000, 0)
-  "1e-9999 -0e9999"      => at(0, 0)
-  "0 9000000000000000.1" => at(0, 9_000_000_000_000_000_100)
+  "51.5 -0.12"           => at_millidegrees(51_500, -120)
+  " -90,\t+725 "         => at_millidegrees(-90_000, 725_000)
+  "1.2344 -1.2346"       => at_millidegrees(1234, -1235)
+  "0.0005 -0.0005"       => at_millidegrees(1, -1)
+  "90.0000001 1e-05"     => at_millidegrees(90_000, 0)
+  "1e-9999 -0e9999"      => at_millidegrees(0, 0)
+  "0 9000000000000000.1" => at_millidegrees(0, 9_000_000_000_000_000_100)
 }
 
 test "a long number is rounded from all of its digits" {
-  expect parse_point("0 9000000000000029.9994") == at(0, 9_000_000_000_000_029_999)
-  expect parse_point("0.000499999999999999999 0") == at(0, 0)
+  expect parse_point("0 9000000000000029.9994") == at_millidegrees(0, 9_000_000_000_000_029_999)
+  expect parse_point("0.000499999999999999999 0") == at_millidegrees(0, 0)
 }
 
 test "a point that can't be read says why" {
@@ -36,7 +34,7 @@ test "a point that can't be read says why" {
 
 test "a blank line ends a coastline, and a comment doesn't" {
   text = "# Two shores\n\n1 2\n# a cape\n3 4  # a bay\n \n\n5 6"
-  expect parse(text) == [[at(1000, 2000), at(3000, 4000)], [at(5000, 6000)]]
+  expect parse(text) == [[at(1, 2), at(3, 4)], [at(5, 6)]]
   expect parse("").is_empty()
 }
 
@@ -53,14 +51,14 @@ const samples = embed "../samples/"
 
 test "a sample keeps its coastlines to itself, whatever map comes before or after it" {
   for (_, sample) in samples {
-    dot = [at(1000, 2000)]
+    dot = [at(1, 2)]
     expect parse(concat([sample, "1 2\n"])) == parse(sample) + [dot]
     expect parse(concat(["1 2\n", sample])) == [dot] + parse(sample)
   }
 }
 
 test "a comment needn't be UTF-8" {
-  expect parse(concat(["1 2 # C", [0xF4], "te"])) == [[at(1000, 2000)]]
+  expect parse(concat(["1 2 # C", [0xF4], "te"])) == [[at(1, 2)]]
 }
 
 test "a mistake is reported with its line" {
@@ -158,7 +156,7 @@ test "any longitude is read as the nearest millidegree, however many digits it h
   is_halfway_or_more = further.first() is some(digit) and digit >= 5
   away = if not is_halfway_or_more { 0 } else if millidegrees < 0 { -1 } else { 1 }
   if millidegrees.checked_add(away) is some(nearest) {
-    expect parse_point("0 {text}") == at(0, nearest)
+    expect parse_point("0 {text}") == at_millidegrees(0, nearest)
   } else {
     expect parse_point("0 {text}") fails :bad_longitude
   }

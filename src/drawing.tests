@@ -1,12 +1,10 @@
 import sim
 import ./atlas { Sketch, coastlines_of }
+import ./gores { FewGores }
 import ./land { Land }
 import ./layout { arc_length }
 import ./measure { color_at, corners, is_near, land_rings_in }
-
-fn at(latitude: Int, longitude: Int) -> Point {
-  Point { latitude: latitude * 1000, longitude: longitude * 1000 }
-}
+import ./points { at }
 
 const whole = Band { north: 90_000, south: -90_000 }
 
@@ -98,7 +96,6 @@ test "a gore is no larger than the room that the layout keeps for it" (
   expect height * F64(mm) <= F64(arc_length(diameter, 180_000))
 }
 
-type FewGores = Int where 1 <= it <= 13
 type FewParts = Int where 1 <= it <= 3
 type SmallGlobe = Int where 1 <= it <= 8 * mm
 

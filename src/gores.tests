@@ -1,3 +1,12 @@
+// The tests of other modules draw their gore counts from these two ranges.
+
+// So few are quick to draw. They include a gore that's its own neighbor, the usual 12, and 7, 11
+// and 13, whose widths aren't all the same.
+pub type FewGores = Int where 1 <= it <= 13
+
+// This is for tests that draw nothing, and so can afford as many as anyone would cut out.
+pub type UpToAHundredGores = Int where 1 <= it <= 100
+
 test index_of {
   12, 0               => 0
   12, 29_999          => 0

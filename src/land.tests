@@ -1,10 +1,8 @@
 import ./atlas { Corner, Sketch, coastlines_of, is_land, is_on_coast, scattered_places }
 import ./coast_file
+import ./gores { FewGores }
 import ./measure { Mark, tipped }
-
-fn at(latitude: Int, longitude: Int) -> Point {
-  Point { latitude: latitude * 1000, longitude: longitude * 1000 }
-}
+import ./points { at }
 
 test is_closed {
   [at(10, 20)]                             => true
@@ -55,8 +53,6 @@ fn Land.has(self, place: Mark) -> Bool {
 
   @starts_on_land != (steps_over % 2 == 1)
 }
-
-type FewGores = Int where 1 <= it <= 13
 
 test "the land is what's inside an odd number of closed coastlines" (
   count: FewGores,

@@ -1,3 +1,5 @@
+import ./gores { UpToAHundredGores }
+
 fn gores_by_page(layout: Layout) -> List<List<Int>> {
   List.filled_by(layout.page_count(), page => layout.cells_on(page).map(cell => cell.gore))
 }
@@ -50,12 +52,11 @@ test "the largest globe has room for a millidegree and the largest tab" {
   expect Layout(paper, 360_000, diameter, 20 * mm).parts == 180_000
 }
 
-type FewGores = Int where 1 <= it <= 100
 type ClassroomGlobe = Int where 1 <= it <= 1000 * mm
 
 test "each part of each gore is on exactly one page" (
   paper: Paper,
-  count: FewGores,
+  count: UpToAHundredGores,
   diameter: ClassroomGlobe,
   tab: TabLength?,
 ) {

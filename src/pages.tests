@@ -2,6 +2,7 @@
 // places on the ball. They share no geometry with the program.
 import math { pi }
 import ./atlas { Corner, Sketch, coastlines_of, is_land, is_on_coast, scattered_places }
+import ./gores { FewGores }
 import ./layout { Paper }
 import ./lengths { TabLength }
 import ./measure {
@@ -557,7 +558,6 @@ test "the outlines and the parallels are as wide as their share of the ball" (
 }
 
 // A shaded globe of any shape that's quick to draw. Its gores are in one to four parts.
-type FewGores = Int where 1 <= it <= 13
 type MmPerGore = Int where 20 <= it <= 50
 data Globe { paper: Paper, count: FewGores, size: MmPerGore, pole: Corner?, sketch: Sketch }
 

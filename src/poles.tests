@@ -1,6 +1,4 @@
-fn at(latitude: Int, longitude: Int) -> Point {
-  Point { latitude: latitude * 1000, longitude: longitude * 1000 }
-}
+import ./points { at }
 
 fn radians(millidegrees: Int) -> F64 { (F64(millidegrees % 360_000) / 1000.0).to_radians() }
 

@@ -1,6 +1,5 @@
-fn at(latitude: Int, longitude: Int) -> Point {
-  Point { latitude: latitude * 1000, longitude: longitude * 1000 }
-}
+import ./gores { FewGores }
+import ./points { at }
 
 test "each gore gets its own pieces, in the order of the coast" {
   bay: Coastline = [at(0, 80), at(20, 100), at(40, 80)]
@@ -18,8 +17,6 @@ test "each gore gets its own pieces, in the order of the coast" {
   expect shares[2].is_empty()
   expect shares[3] == [Piece { gore: 3, start: at(-5, 355), end: at(-5, 355) }]
 }
-
-type FewGores = Int where 1 <= it <= 12
 
 test "the shares are the pieces of every segment, once each" (
   count: FewGores,

@@ -1,7 +1,8 @@
+import ./gores { UpToAHundredGores }
+import ./points { at }
+
 // Each point is written as (latitude, longitude), in whole degrees.
-fn point(degrees: (Int, Int)) -> Point {
-  Point { latitude: degrees.0 * 1000, longitude: degrees.1 * 1000 }
-}
+fn point(degrees: (Int, Int)) -> Point { at(degrees.0, degrees.1) }
 
 fn piece(gore: Int, start: (Int, Int), end: (Int, Int)) -> Piece {
   Piece { gore, start: point(start), end: point(end) }
@@ -44,10 +45,8 @@ test "a single gore meets itself" {
     == [piece(0, (0, 350), (10, 360)), piece(0, (10, 0), (20, 10))]
 }
 
-type FewGores = Int where 1 <= it <= 50
-
 test "each split is on the straight line between the ends" (
-  count: FewGores,
+  count: UpToAHundredGores,
   start: Point,
   end: Point,
 ) {
@@ -64,7 +63,7 @@ test "each split is on the straight line between the ends" (
 }
 
 test "a border is split at the same places from either end" (
-  count: FewGores,
+  count: UpToAHundredGores,
   start: Point,
   end: Point,
 ) {
