@@ -51,13 +51,18 @@ fn is_at(mark: Mark, latitude: F64, longitude: F64) -> Bool {
   (mark.latitude - latitude).abs() <= 0.003 and sideways.abs() <= 0.003
 }
 
-type GoreCount = Int where 8 <= it <= 14
-type Millimeters = Int where 100 <= it <= 450
+// A diameter is in millimeters. On A4, these make gores that are whole, or in two or three parts.
+type WholeOrCutDiameter = Int where 100 <= it <= 450
+
+// Eight are the fewest that fit A4 at 450 mm. Of the rest, 11, 13 and 14 have unequal widths.
+type GoresThatFitA4 = Int where 8 <= it <= 14
+
+// Each point is looked for in all that's drawn, so a long coast would be slow.
 type ShortCoast = List<Point> where it.size <= 5
 
 test "every point is drawn at its place on the ball" (
-  count: GoreCount,
-  diameter: Millimeters,
+  count: GoresThatFitA4,
+  diameter: WholeOrCutDiameter,
   coastline: ShortCoast,
 ) {
   layout = Layout(:a4, count, diameter * mm)
@@ -70,8 +75,8 @@ test "every point is drawn at its place on the ball" (
 }
 
 test "with a moved pole, every point is drawn where the tipped ball has it" (
-  count: GoreCount,
-  diameter: Millimeters,
+  count: GoresThatFitA4,
+  diameter: WholeOrCutDiameter,
   pole: Point,
   coastline: ShortCoast,
 ) {
@@ -94,8 +99,8 @@ fn expect_drawn_whole(layout: Layout, pole: Point?, start: Point, end: Point) {
 }
 
 test "all of a segment is drawn, and nothing else" (
-  count: GoreCount,
-  diameter: Millimeters,
+  count: GoresThatFitA4,
+  diameter: WholeOrCutDiameter,
   pole: Point?,
   start: Point,
   end: Point,
@@ -126,7 +131,7 @@ test "a segment over or beside a moved pole is drawn whole" {
 }
 
 test "a coast around the world meets itself across every seam" (
-  count: GoreCount,
+  count: GoresThatFitA4,
   latitudes: (Latitude, Latitude, Latitude),
 ) {
   start = Point { latitude: latitudes.0, longitude: 0 }
@@ -158,9 +163,9 @@ fn joined_strokes(parts: [Str]) -> List<List<(F64, F64)>> {
   joined
 }
 
-// These take from 2 to 5 parts on A4.
-type LargeGlobe = Int where 170 <= it <= 700
-type NarrowGores = Int where 12 <= it <= 17
+// These take from 2 to 5 parts on A4, where twelve gores are the fewest that fit at 700 mm.
+type CutDiameter = Int where 170 <= it <= 700
+type GoresToCut = Int where 12 <= it <= 17
 
 fn expect_seams_to_meet(count: Int, diameter: Int, latitudes: (Latitude, Latitude, Latitude)) {
   heights = [latitudes.0, latitudes.1, latitudes.2, latitudes.0]
@@ -190,8 +195,8 @@ fn expect_seams_to_meet(count: Int, diameter: Int, latitudes: (Latitude, Latitud
 }
 
 test "a coast meets itself across every seam of gores that are in parts" (
-  count: NarrowGores,
-  diameter: LargeGlobe,
+  count: GoresToCut,
+  diameter: CutDiameter,
   latitudes: (Latitude, Latitude, Latitude),
 ) {
   expect_seams_to_meet(count, diameter, latitudes)
@@ -204,8 +209,8 @@ test "a coast meets itself where a seam crosses a cut" {
 }
 
 test "an island has no loose end once it's glued on, wherever the pole is" (
-  count: NarrowGores,
-  diameter: LargeGlobe,
+  count: GoresToCut,
+  diameter: CutDiameter,
   pole: Point?,
   capes: (Point, Point, Point),
 ) {
@@ -227,8 +232,8 @@ test "an island has no loose end once it's glued on, wherever the pole is" (
 
 test "the outlines are inside the margins, and add up to the ball's girth" (
   paper: Paper,
-  count: GoreCount,
-  diameter: Millimeters,
+  count: GoresThatFitA4,
+  diameter: WholeOrCutDiameter,
 ) {
   layout = Layout(paper, count, diameter * mm)
   var total_height = 0.0
@@ -300,8 +305,8 @@ test "a unit is a millimeter, and each page prints on one sheet with no scaling"
 
 test "every page has a line that's 50 mm long, inside the margins and below the gores" (
   paper: Paper,
-  count: GoreCount,
-  diameter: Millimeters,
+  count: GoresThatFitA4,
+  diameter: WholeOrCutDiameter,
 ) {
   (width, height) = sheet_size(paper)
   for page in pages_in(printed(Booklet(Layout(paper, count, diameter * mm), none, []))) {
@@ -319,13 +324,15 @@ test "every page has a line that's 50 mm long, inside the margins and below the 
   }
 }
 
-type ManyGores = Int where 22 <= it <= 40
-type GiantGlobe = Int where 100 <= it <= 1300
+// These take up to hundreds of pages, so that an error in the pages' spacing would add up. At
+// 1300 mm, 22 gores are the fewest that fit A4.
+type GoresForManyPages = Int where 22 <= it <= 40
+type DiameterForManyPages = Int where 100 <= it <= 1300
 
 test "however many pages a browser prints, each gore is inside the margins of its own sheet" (
   paper: Paper,
-  count: ManyGores,
-  diameter: GiantGlobe,
+  count: GoresForManyPages,
+  diameter: DiameterForManyPages,
 ) {
   pages = pages_in(printed(Booklet(Layout(paper, count, diameter * mm), none, [])))
   for at, page in pages {
@@ -350,13 +357,15 @@ fn expect_room_for_strips(paper: Paper, page: Str) {
   }
 }
 
-type AnyGores = Int where 8 <= it <= 30
-type AnyGlobe = Int where 5 <= it <= 450
+// These go from a single page with rows of strips that are narrower than their captions, to many
+// pages with one strip each. At 450 mm, eight gores are the fewest that fit A4.
+type GoresToPack = Int where 8 <= it <= 30
+type DiameterToPack = Int where 5 <= it <= 450
 
 test "each part of each gore is printed once, under its own name and clear of the others" (
   paper: Paper,
-  count: AnyGores,
-  diameter: AnyGlobe,
+  count: GoresToPack,
+  diameter: DiameterToPack,
 ) {
   layout = Layout(paper, count, diameter * mm)
   var labels = List<Text>(), expected = List<Text>()
@@ -408,13 +417,14 @@ fn expect_legible_labels(booklet: Booklet) {
   }
 }
 
-type UnderAHundred = Int where 1 <= it <= 99
-type GoreWidth = Int where 10 * mm <= it <= 189 * mm
+// README.md promises a legible label within these. A4 has 190 mm between its margins.
+type LegibleGoreCount = Int where 1 <= it <= 99
+type LegibleWidth = Int where 10 * mm <= it <= 189 * mm
 
 test "with under 100 gores, a strip that's 10 mm wide has a label of 2 to 2.5 mm" (
   paper: Paper,
-  count: UnderAHundred,
-  width: GoreWidth,
+  count: LegibleGoreCount,
+  width: LegibleWidth,
   coast: (Latitude, Latitude),
 ) {
   expect_legible_labels(globe_of(paper, count, width, coast))
@@ -467,12 +477,13 @@ fn expect_labels_inside(booklet: Booklet) {
   }
 }
 
-type UpToWidest = Int where 1 <= it <= 189
+// In millimeters, the largest nearly fills A4. The test tries smaller units too.
+type WidthThatFitsA4 = Int where 1 <= it <= 189
 
 test "at any size, the whole label is inside its outline" (
   paper: Paper,
   count: gores.Count,
-  width: UpToWidest,
+  width: WidthThatFitsA4,
   coast: (Latitude, Latitude),
 ) {
   for unit in [1, 10, 100, mm] {
@@ -490,14 +501,15 @@ test "a label that coast drives toward a pole stays inside a small outline" {
   }
 }
 
-type SmallGlobe = Int where 40 <= it <= 160
+// In eight gores, these are whole on A4, and wide enough for a label to have a choice of spots.
+type WholeGoreDiameter = Int where 40 <= it <= 160
 type DegreesFromPole = Int where 0 <= it <= 90
-type DegreesEast = Int where 0 <= it < 45
+type DegreesIntoFirstGore = Int where 0 <= it < 45
 
 test "a label is clear of coast if its strip has a clear stretch to hold it" (
-  diameter: SmallGlobe,
+  diameter: WholeGoreDiameter,
   from_poles: (DegreesFromPole, DegreesFromPole),
-  east: (DegreesEast, DegreesEast, DegreesEast),
+  east: (DegreesIntoFirstGore, DegreesIntoFirstGore, DegreesIntoFirstGore),
 ) {
   coastline: Coastline = [
     Point { latitude: (90 - from_poles.0) * 1000, longitude: east.0 * 1000 },
@@ -527,8 +539,8 @@ test "a label is clear of coast if its strip has a clear stretch to hold it" (
 }
 
 test "the outlines and the parallels are as wide as their share of the ball" (
-  count: GoreCount,
-  diameter: Millimeters,
+  count: GoresThatFitA4,
+  diameter: WholeOrCutDiameter,
 ) {
   layout = Layout(:a4, count, diameter * mm)
   mm_per_degree = pi * F64(diameter) / 360.0
@@ -557,9 +569,11 @@ test "the outlines and the parallels are as wide as their share of the ball" (
   }
 }
 
-// A shaded globe of any shape that's quick to draw. Its gores are in one to four parts.
-type MmPerGore = Int where 20 <= it <= 50
-data Globe { paper: Paper, count: FewGores, size: MmPerGore, pole: Corner?, sketch: Sketch }
+// At 50 mm of diameter for each gore, they still fit A4 with the widest tab.
+type DiameterPerGore = Int where 20 <= it <= 50
+
+// A globe of any shape that's quick to draw. Its gores are in one to five parts.
+data Globe { paper: Paper, count: FewGores, size: DiameterPerGore, pole: Corner?, sketch: Sketch }
 
 fn Globe.diameter(self) -> Int { @count * @size }
 fn Globe.top(self) -> Point? { @pole.map(corner => corner.point()) }
@@ -678,13 +692,14 @@ fn expect_true_tabs(layout: Layout, gore: Int, part: Int) {
   }
 }
 
-type RoomForTabs = Int where 1 <= it <= 169
+// In millimeters, the largest nearly fills A4 along with the widest tab.
+type WidthThatFitsWithTab = Int where 1 <= it <= 169
 
 test "at any size, the east tab narrows with its gore, and the one below follows its edges" (
   paper: Paper,
   count: gores.Count,
   few: FewGores,
-  width: RoomForTabs,
+  width: WidthThatFitsWithTab,
   tab: TabLength,
 ) {
   for (gore_count, unit) in [(count, 10), (count, mm), (few, 10), (few, mm)] {
@@ -698,8 +713,8 @@ test "at any size, the east tab narrows with its gore, and the one below follows
 
 test "tabs are inside the margins, and clear of captions and of other strips" (
   paper: Paper,
-  count: AnyGores,
-  diameter: AnyGlobe,
+  count: GoresToPack,
+  diameter: DiameterToPack,
   tab: TabLength,
 ) {
   layout = Layout(paper, count, min(diameter, 50 * count) * mm, tab)
@@ -757,8 +772,8 @@ test "a globe that takes one more part with tabs has the same size, coast and co
 
 test "the parts that tabs call for have labels that are legible and inside their outlines" (
   paper: Paper,
-  count: UnderAHundred,
-  width: GoreWidth,
+  count: LegibleGoreCount,
+  width: LegibleWidth,
   coast: (Latitude, Latitude),
   tab: TabLength,
 ) {
