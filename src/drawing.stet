@@ -11,6 +11,9 @@ import ./lengths { Length, TabLength, mm }
 import ./points { Point, quarter_turn }
 import ./split { Piece, is_inside_its_gore }
 
+// The thickness of the outline and of the dashes around a tab, in millimeters.
+const outline_width = 0.15
+
 const parallel_spacing = 15_000
 
 // XML readers refuse an attribute of many megabytes, so a detailed coast takes several paths.
@@ -24,7 +27,7 @@ table Ink | label: Str | parallel: Str {
 
 // A gore, or one part of a tall one. It's drawn in millimeters from the middle of its north end,
 // with x east and y south.
-pub data Strip { count: Count, diameter: Length, gore: Int, band: Band, tab: TabLength? = none }
+pub data Strip { count: Count, diameter: Length, gore: Int, band: Band, tab: TabLength? }
   where 0 <= gore < count
 
 fn Strip.west(self) -> Int { edge(@count, @gore) }
@@ -49,7 +52,7 @@ fn Strip.parallels(self, ink: Ink) -> List<Html> {
 }
 
 // The strip is shaded if it's given the border of its land.
-pub fn Strip.draw(self, label: Str, pieces: [Piece], border: List<Piece>? = none) -> Html {
+pub fn Strip.draw(self, label: Str, pieces: [Piece], border: List<Piece>?) -> Html {
   // Coast outside the outline would be cut off, or would run into a neighbor.
   proved require every piece in pieces {
     piece.gore == @gore
@@ -68,7 +71,7 @@ pub fn Strip.draw(self, label: Str, pieces: [Piece], border: List<Piece>? = none
   """
     <g fill="none" stroke-linecap="round" stroke-linejoin="round">
     {fills}{@parallels(ink)}{@label(label, pieces, ink)}
-    {coasts}{@tabs()}<path class="outline" d="{@outline_path()}" stroke="black" stroke-width="0.15"/>
+    {coasts}{@tabs()}<path class="outline" d="{@outline_path()}" stroke="black" stroke-width="{outline_width}"/>
     </g>
     """
 }

@@ -9,7 +9,7 @@ import ./points { at }
 const whole = Band { north: 90_000, south: -90_000 }
 
 // This globe is 360 mm around, so a degree of latitude is a millimeter.
-const second_of_twelve = Strip { count: 12, diameter: 114_592, gore: 1, band: whole }
+const second_of_twelve = Strip { count: 12, diameter: 114_592, gore: 1, band: whole, tab: none }
 
 test "a gore is at true size, with north up and east to the right" {
   expect second_of_twelve.move_to(at(90, 30)) == "M0,0"
@@ -28,7 +28,8 @@ test "the pen lifts only between pieces that don't join" {
 }
 
 test "an islet is a visible dot, and a coast isn't filled in" {
-  svg = second_of_twelve.draw("2/12", [Piece { gore: 1, start: at(0, 50), end: at(0, 50) }]).text()
+  islet = Piece { gore: 1, start: at(0, 50), end: at(0, 50) }
+  svg = second_of_twelve.draw("2/12", [islet], none).text()
 
   // A line with no length shows only if its ends are round.
   expect svg.starts_with(`<g fill="none" stroke-linecap="round" `)
@@ -45,7 +46,7 @@ test "a part is drawn from its own north end, with only its own coast" {
   expect strip.outline_path() == "M-15,0L-14.998,1L-14.991,2L14.991,2L14.998,1L15,0Z"
 
   share = [Piece { gore: 1, start: at(50, 45), end: at(-50, 45) }]
-  svg = strip.draw("2b", strip.band.trim_share(share))
+  svg = strip.draw("2b", strip.band.trim_share(share), none)
   expect svg.text().contains(`class="coast" d="M0,0L0,1L0,2"`)
 }
 
@@ -60,16 +61,16 @@ test "a label steps aside for coast, if there's a clear spot" {
   beside = Piece { gore: 1, start: at(-9, 31), end: at(9, 31) }
   across = Piece { gore: 1, start: at(2, 30), end: at(2, 60) }
   all_the_way = Piece { gore: 1, start: at(90, 45), end: at(-90, 45) }
-  expect second_of_twelve.label("2/12", [beside]).text().contains(`y="88.75"`)
-  expect second_of_twelve.label("2/12", [across]).text().contains(`y="103.75"`)
-  expect second_of_twelve.label("2/12", [all_the_way]).text().contains(`y="88.75"`)
+  expect second_of_twelve.label("2/12", [beside], :pale).text().contains(`y="88.75"`)
+  expect second_of_twelve.label("2/12", [across], :pale).text().contains(`y="103.75"`)
+  expect second_of_twelve.label("2/12", [all_the_way], :pale).text().contains(`y="88.75"`)
 }
 
 test "a label finds the clear spot that a long coast leaves" {
   slanting = Piece { gore: 1, start: at(80, 31), end: at(-80, 59) }
   most_of_the_way = Piece { gore: 1, start: at(55, 45), end: at(-55, 45) }
-  expect second_of_twelve.label("2/12", [slanting]).text().contains(`y="118.75"`)
-  expect second_of_twelve.label("2/12", [most_of_the_way]).text().contains(`y="148.751"`)
+  expect second_of_twelve.label("2/12", [slanting], :pale).text().contains(`y="118.75"`)
+  expect second_of_twelve.label("2/12", [most_of_the_way], :pale).text().contains(`y="148.751"`)
 }
 
 test "a long coast loses nothing where it goes on in a new path" {
@@ -79,7 +80,7 @@ test "a long coast loses nothing where it goes on in a new path" {
     end: Point { latitude: step + 1, longitude: 45_000 },
   })
 
-  svg = second_of_twelve.draw("2/12", pieces)
+  svg = second_of_twelve.draw("2/12", pieces, none)
   coasts = svg.text().lines().filter(line => line.contains(`class="coast"`))
   expect coasts.map(coast => coast.count("L")) == [1000, 1000, 500]
 }
@@ -89,7 +90,7 @@ test "a gore is no larger than the room that the layout keeps for it" (
   diameter: Length,
   longitude: Int,
 ) {
-  strip = Strip { count, diameter, gore: gores.index_of(count, longitude), band: whole }
+  strip = Strip { count, diameter, gore: gores.index_of(count, longitude), band: whole, tab: none }
   (half_width, _) = strip.project(0.0, F64(strip.east()))
   (_, height) = strip.project(F64(-quarter_turn), F64(strip.east()))
   expect 2.0 * half_width * F64(mm) <= F64(arc_length(diameter, gores.width(count, strip.gore)))
@@ -112,6 +113,7 @@ test "land that's drawn from a grid is in the outline, and differs from its bord
     diameter,
     gore: Int(position) % count,
     band: bands.band_of(parts, Int(position) % parts),
+    tab: none,
   }
 
   var coastlines = coastlines_of(sketch)

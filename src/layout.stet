@@ -13,9 +13,14 @@ pub table Paper | width: Int | height: Int {
 
 pub const margin = 10 * mm
 pub const footer_height = 8 * mm
-pub const caption_height = 9 * mm
-const caption_width = 26 * mm
 const gap = 3 * mm
+
+// A caption has a strip's name, and below that its meridians. These baselines are measured from the
+// caption's top, and it ends a little below the second.
+pub const name_baseline = 4500
+pub const meridians_baseline = 7800
+pub const caption_height = meridians_baseline + 1200
+const caption_width = 26 * mm
 
 fn Paper.usable_width(self) -> Int { @width - 2 * margin }
 fn Paper.usable_height(self) -> Int { @height - 2 * margin - footer_height }

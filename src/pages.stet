@@ -7,7 +7,7 @@ import ./borders { border_of }
 import ./drawing { Strip }
 import ./gores { Meridian, edge, full_turn }
 import ./land { Land }
-import ./layout { Cell, Layout, Paper, caption_height, margin }
+import ./layout { Cell, Layout, Paper, caption_height, margin, meridians_baseline, name_baseline }
 import ./lengths { in_millimeters, inch, mm }
 import ./points { Coastline, Point, half_turn, in_degrees, quarter_turn }
 import ./poles
@@ -196,11 +196,13 @@ fn Booklet.draw_cell(self, cell: Cell) -> Html {
   east = meridian_name(edge(@layout.count, cell.gore + 1))
   x = in_millimeters(cell.left + @layout.center_line)
   caption_top = @layout.cell_height - caption_height
+  name_y = in_millimeters(caption_top + name_baseline)
+  meridians_y = in_millimeters(caption_top + meridians_baseline)
   """
     <g class="gore" transform="translate({x} {in_millimeters(cell.top)})" text-anchor="middle">
     {strip.draw(@label(cell), @coast_in(cell), border)}
-    <text y="{in_millimeters(caption_top + 4500)}" font-size="2.8">Gore {cell.gore + 1}{part}</text>
-    <text y="{in_millimeters(caption_top + 7800)}" font-size="2.1">{west}–{east}</text>
+    <text y="{name_y}" font-size="2.8">Gore {cell.gore + 1}{part}</text>
+    <text y="{meridians_y}" font-size="2.1">{west}–{east}</text>
     </g>
 
     """

@@ -6,12 +6,18 @@ part of drawing
 const full_font_size = 2.5
 const legible_font_size = 2.0
 
+// A label that can't be legible anywhere may still shrink this far to get clear of coast.
+const least_share_of_size = 0.8
+
 // The box that a label takes up, in font sizes. It has room to spare in any usual sans-serif font.
 const character_width = 0.7
 const label_height = 1.5
 
-// The lines that a label may stand on, in 24ths of the way down its strip, from the middle outward.
-// The even ones come first, since on a whole gore they're the parallels, which then miss the label.
+// A strip is ruled into this many equal rows. On a whole gore, every other line is a parallel.
+const rows_per_strip = 24.0
+
+// The lines that a label may stand on, in rows from the top of its strip, from the middle outward.
+// The even ones come first, since a label that stands on a parallel isn't crossed by one.
 const label_lines = [
   12, 14, 10, 16, 8, 18, 6, 20, 4, 22, 2, 13, 11, 15, 9, 17, 7, 19, 5, 21, 3, 23, 1,
 ]
@@ -25,7 +31,7 @@ fn Strip.room_at(self, y: F64) -> F64 {
   if not (0.0 < y < @height()) { return 0.0 }
 
   to_outline = @half_width_at(y)
-  max(to_outline - 0.15, to_outline / 2.0)
+  max(to_outline - outline_width, to_outline / 2.0)
 }
 
 // A strip bulges outward, so a label that fits at its foot and at its top fits all the way.
@@ -46,12 +52,18 @@ fn Strip.centered_label_spot(self, text: Str) -> LabelSpot {
 // Returns the spots where a label would be legible, or else nearly as large as it can be, best
 // first.
 fn Strip.label_spots(self, text: Str) -> List<LabelSpot> {
-  var spots =
-    label_lines.map(line => @label_spot(text, @height() * F64(line) / 24.0, full_font_size))
+  var spots = label_lines.map(
+    line => @label_spot(text, @height() * F64(line) / rows_per_strip, full_font_size)
+  )
   spots.push(@centered_label_spot(text))
 
   largest = spots.map(spot => spot.font_size).max_by(size => size) else 0.0
-  least = if largest >= legible_font_size { legible_font_size } else { 0.8 * largest }
+  least = if largest >= legible_font_size {
+    legible_font_size
+  } else {
+    least_share_of_size * largest
+  }
+
   spots.retain(spot => spot.font_size >= least)
 
   // At its least size, the label may fit a gap in the coast that's too small for it otherwise.
@@ -80,7 +92,7 @@ fn Strip.is_clear(self, spot: LabelSpot, pieces: [Piece]) -> Bool {
 
 // The label stays with the strip once it's cut out, and shows which end is north. Its size comes
 // before keeping clear of coast.
-fn Strip.label(self, text: Str, pieces: [Piece], ink: Ink = :pale) -> Html {
+fn Strip.label(self, text: Str, pieces: [Piece], ink: Ink) -> Html {
   spots = @label_spots(text)
   spot = spots.first_where(each_spot => @is_clear(each_spot, pieces)) else spots[0]
   baseline = number(spot.y - spot.font_size / 2.0)

@@ -7,7 +7,7 @@ fn Strip.tabs(self) -> List<Html> {
   if @band.south > -quarter_turn { paths.push(@south_tab_path(length)) }
 
   paths.map(path => """
-    <path class="tab" d="{path}" stroke="black" stroke-width="0.15" stroke-dasharray="1 0.7"/>
+    <path class="tab" d="{path}" stroke="black" stroke-width="{outline_width}" stroke-dasharray="1 0.7"/>
 
     """)
 }
