@@ -1,7 +1,7 @@
 import ./atlas { Corner, Sketch, coastlines_of, is_land, is_on_coast, scattered_places }
 import ./bands { band_of }
 import ./gores { FewGores }
-import ./measure { Mark, tipped }
+import ./measure { Mark, rotated }
 import ./points { Coastline, at }
 
 // Returns the rings on the strip that's from 30 to 60 degrees east, and from 30 south to 30 north.
@@ -66,7 +66,7 @@ test "a strip's rings close, and hold its land and nothing else" (
 
   for ring in rings { expect ring.size >= 3 and ring[0] == ring[ring.size - 1] }
   for place in scattered_places(200) {
-    Mark { latitude, longitude } = tipped(top, place)
+    Mark { latitude, longitude } = rotated(top, place)
     is_shaded = is_inside(rings, latitude * 1000.0, (longitude + 720.0) % 360.0 * 1000.0)
     expect is_shaded == is_land(coastlines, place) or is_on_coast(coastlines, place)
   }

@@ -5,7 +5,8 @@ import ./poles
 import ./shares { share_out }
 import ./split { Piece, is_inside_its_gore }
 
-// Tipping this many segments, however long they are, is off by far less than half the globe's area.
+// Rotating this many segments, however long they are, is off by far less than half the globe's
+// area.
 const segments_per_stretch = 1000
 
 pub fn is_closed(coastline: [Point]) -> Bool {
@@ -47,7 +48,7 @@ fn area_south_of(path: [Point]) -> F64 {
 }
 
 // Returns a path as it lies once `pole` is on top, and how much area that adds to the south of it.
-fn tip(pole: Point, path: [Point]) -> (Coastline, F64) {
+fn rotate_path(pole: Point, path: [Point]) -> (Coastline, F64) {
   moved = poles.move_pole(pole, [copy path])[0]
   (moved, area_south_of(moved) - area_south_of(path))
 }
@@ -56,17 +57,17 @@ fn tip(pole: Point, path: [Point]) -> (Coastline, F64) {
 // and the new north poles are on opposite sides of it.
 //
 // If the new pole is on the coast, only rounding decides which side it's on, so the map can't be
-// asked. But tipping keeps areas, so the area south of a ring changes by one whole globe for each
+// asked. But rotating keeps areas, so the area south of a ring changes by one whole globe for each
 // time that the pole steps over it.
-fn tip_ring(pole: Point, ring: [Point], edit moved: List<Coastline>) -> Bool {
+fn rotate_ring(pole: Point, ring: [Point], edit moved: List<Coastline>) -> Bool {
   var steps_over = 0.0, gain_to_start = 0.0
   for start in 0..ring.size - 1 by segments_per_stretch {
     end = min(start + segments_per_stretch, ring.size - 1)
-    (stretch, gain) = tip(pole, ring[start..=end])
+    (stretch, gain) = rotate_path(pole, ring[start..=end])
     moved.push(stretch)
 
     // Shortcuts from the first point make each stretch a ring, so that errors can't pile up.
-    (_, gain_to_end) = tip(pole, [ring[0], ring[end]])
+    (_, gain_to_end) = rotate_path(pole, [ring[0], ring[end]])
     steps_over += (gain_to_start + gain - gain_to_end).round()
     gain_to_start = gain_to_end
   }
@@ -94,7 +95,7 @@ pub fn Land.new(count: Count, pole: Point?, coastlines: [Coastline]) -> Land {
 
   var moved = List<Coastline>()
   for ring in rings {
-    if tip_ring(top, ring, edit moved) { starts_on_land = not starts_on_land }
+    if rotate_ring(top, ring, edit moved) { starts_on_land = not starts_on_land }
   }
 
   Land { count, starts_on_land, shores: share_out(count, moved) }

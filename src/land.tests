@@ -1,7 +1,7 @@
 import ./atlas { Corner, Sketch, coastlines_of, is_land, is_on_coast, scattered_places }
 import ./coast_file
 import ./gores { FewGores }
-import ./measure { Mark, tipped }
+import ./measure { Mark, rotated }
 import ./points { at }
 
 test is_closed {
@@ -75,7 +75,7 @@ test "neither the order nor the direction of coastlines matters" (count: FewGore
 fn expect_land_carried_along(pole: Point, coastlines: [Coastline]) {
   land = Land(5, pole, coastlines)
   for place in scattered_places(40) {
-    expect land.has(tipped(pole, place)) == is_land(coastlines, place)
+    expect land.has(rotated(pole, place)) == is_land(coastlines, place)
       or is_on_coast(coastlines, place)
   }
 }

@@ -116,11 +116,11 @@ test "the pole in its usual place saves the same shaded pages, without a word" w
   })
 }
 
-test "a moved pole draws a place where the tipped globe has it" with scenarios {
+test "a moved pole draws a place where the rotated globe has it" with scenarios {
   with_tool(() => {
-    tipped = run_command("-d 100 --pole -90,0", input: "20 40\n").stdout
-    expect tipped.contains("12 gores, pole at 90°S 0°")
-    expect tipped.replace(", pole at 90°S 0°", "")
+    rotated = run_command("-d 100 --pole -90,0", input: "20 40\n").stdout
+    expect rotated.contains("12 gores, pole at 90°S 0°")
+    expect rotated.replace(", pole at 90°S 0°", "")
       == run_command("-d 100", input: "-20 140\n").stdout
   })
 }
@@ -132,9 +132,9 @@ test "--pole takes the latitude first, and the footer names it" with scenarios {
       ("0,-90", "0° 90°W", "-30 -90", "60 -90"),
       ("-33.9,511.2", "33.9°S 151.2°E", "90 0", "-33.9 -28.8"),
     )
-    tipped = run_command("-d 300 --pole {pole}", input: point).stdout
-    expect tipped.contains("12 gores, pole at {name}<")
-    expect tipped.replace(", pole at {name}", "") == run_command("-d 300", input: place).stdout
+    rotated = run_command("-d 300 --pole {pole}", input: point).stdout
+    expect rotated.contains("12 gores, pole at {name}<")
+    expect rotated.replace(", pole at {name}", "") == run_command("-d 300", input: place).stdout
   })
 }
 

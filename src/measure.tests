@@ -15,7 +15,7 @@ pub fn mark_of(point: Point) -> Mark {
 }
 
 // Returns where a place goes when `pole` slides up its own meridian to the top of the ball.
-pub fn tipped(pole: Point?, place: Mark) -> Mark {
+pub fn rotated(pole: Point?, place: Mark) -> Mark {
   top = mark_of(pole else return place)
   from_meridian = position_of(Mark { ..place, longitude: place.longitude - top.longitude })
   angle = (90.0 - top.latitude).to_radians()
@@ -49,7 +49,8 @@ pub fn places_along(start: Point, end: Point) -> List<Mark> {
 }
 
 // Whether a position is within 0.015 degrees of a line. That allows for rounding, and for the sag
-// of steps of a degree, which is up to 0.005 in each of the tipping, the drawing and the measuring.
+// of steps of a degree, which is up to 0.005 in each of the rotating, the drawing and the
+// measuring.
 pub fn is_along(line: [Vec3<F64>], position: Vec3<F64>) -> Bool {
   for at in 1..line.size {
     (step, offset) = (line[at] - line[at - 1], position - line[at - 1])
@@ -262,7 +263,7 @@ pub fn Ball.color_of(self, place: Mark) -> Text {
 // Returns the color of a place on the map, on a ball that has `pole` on top. It looks just to the
 // northeast, since a place in whole degrees may be on a strip's outline.
 pub fn Ball.color_near(self, pole: Point?, latitude: Int, longitude: Int) -> Text {
-  @color_of(tipped(pole, Mark { latitude: F64(latitude) + 0.1, longitude: F64(longitude) + 0.1 }))
+  @color_of(rotated(pole, Mark { latitude: F64(latitude) + 0.1, longitude: F64(longitude) + 0.1 }))
 }
 
 // An outline is rounded and drawn in straight steps, so a place on a seam or a cut can fall up to

@@ -1,10 +1,10 @@
-// Tips the map so that a chosen place becomes the north pole.
+// Rotates the map so that a chosen place becomes the north pole.
 import vectors { Vec3, vec3 }
 import extra/space { Quat }
 import ./gores { full_turn }
 import ./points { Coastline, Latitude, Point, quarter_turn, run_between }
 
-// Tipping bends a straight segment, so it's followed in steps of at most a degree.
+// Rotating bends a straight segment, so it's followed in steps of at most a degree.
 const max_step = 1000
 
 // Returns the shortest rotation that takes `pole` to the top of the globe. The axis comes from the

@@ -15,8 +15,8 @@ awk 'BEGIN {
 
 "$PROGRAM" coast --diameter 100 --pole 90,45 | cmp - usual.svg
 
-"$PROGRAM" coast --diameter 400 --pole -20,135 --out tipped
-[ "$(cat tipped/*.svg | count 'class="outline"')" = 36 ]
+"$PROGRAM" coast --diameter 400 --pole -20,135 --out rotated
+[ "$(cat rotated/*.svg | count 'class="outline"')" = 36 ]
 
 # Once it's closed, it's shaded under the very same coast, with no line too long for an XML reader.
 head -n 1 coast | cat coast - > ring

@@ -4,7 +4,7 @@ import ../layout { Layout }
 import ../lengths { mm }
 import ../measure {
   Mark, between, corners, distance, height_of, is_along, mark_of, places_along, position_of,
-  strips_in, strokes_in, tipped,
+  rotated, strips_in, strokes_in,
 }
 import ../pages { Booklet, printed }
 import ../points { Coastline, Latitude, Point }
@@ -57,7 +57,7 @@ test "every point is drawn at its place on the ball" (
   }
 }
 
-test "with a moved pole, every point is drawn where the tipped ball has it" (
+test "with a moved pole, every point is drawn where the rotated ball has it" (
   count: GoresThatFitA4,
   diameter: WholeOrCutDiameter,
   pole: Point,
@@ -66,13 +66,13 @@ test "with a moved pole, every point is drawn where the tipped ball has it" (
   layout = Layout(:a4, count, diameter * mm)
   marks = glued_strokes(Booklet(layout, pole, [coastline])).flat_map(stroke => stroke)
   for point in coastline {
-    place = tipped(pole, mark_of(point))
+    place = rotated(pole, mark_of(point))
     expect marks.any(mark => distance(mark, place) <= 0.003)
   }
 }
 
 pub fn expect_drawn_whole(layout: Layout, pole: Point?, start: Point, end: Point) {
-  segment = places_along(start, end).map(place => position_of(tipped(pole, place)))
+  segment = places_along(start, end).map(place => position_of(rotated(pole, place)))
   strokes =
     glued_strokes(Booklet(layout, pole, [[start, end]])).map(stroke => stroke.map(position_of))
   for position in segment { expect strokes.any(stroke => is_along(stroke, position)) }

@@ -4,8 +4,8 @@ import ../gores { FewGores }
 import ../layout { Layout, Paper }
 import ../lengths { TabLength, mm }
 import ../measure {
-  Ball, between, is_near, land_color, land_rings_in, outline_of, sea_color, strips_in, strokes_in,
-  tipped,
+  Ball, between, is_near, land_color, land_rings_in, outline_of, rotated, sea_color, strips_in,
+  strokes_in,
 }
 import ../pages { Booklet, printed }
 import ../points { Coastline, Point }
@@ -33,7 +33,7 @@ pub fn Globe.svg(self, is_shaded: Bool, tab: TabLength? = none) -> Text {
 pub fn expect_colors(ball: Ball, pole: Point?, coastlines: [Coastline]) {
   for place in scattered_places(60) {
     expected = if is_land(coastlines, place) { land_color } else { sea_color }
-    moved = tipped(pole, place)
+    moved = rotated(pole, place)
     expect ball.color_of(moved) == expected
       or is_on_coast(coastlines, place)
       or ball.is_just_outside(moved)
