@@ -14,9 +14,7 @@ pub fn is_closed(coastline: [Point]) -> Bool {
     == (coastline.size > 0 and is_same_place(coastline[0], coastline[coastline.size - 1]))
 
   first = coastline.first() else return false
-  last = coastline[coastline.size - 1]
-  first.latitude == last.latitude
-    and first.longitude.floor_mod(full_turn) == last.longitude.floor_mod(full_turn)
+  first.coincides_with(coastline[coastline.size - 1])
 }
 
 // Whether a closed coastline goes around the globe an odd number of times, on the north pole's

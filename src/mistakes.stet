@@ -29,8 +29,10 @@ pub fn find_early_close(coastline: [Point]) -> Int? {
   if is_closed(coastline) { return none }
 
   var has_left = false
-  for at in 0..coastline.size {
-    if not is_closed(coastline[..=at]) { has_left = true } else if has_left { return at }
+  for at, point in coastline {
+    is_at_start = point.coincides_with(coastline[0])
+    if is_at_start and has_left { return at }
+    if not is_at_start { has_left = true }
   }
 
   none

@@ -35,3 +35,10 @@ pub fn run_between(start: Point, end: Point) -> Run {
 pub spec fn is_same_place(a: Point, b: Point) -> Bool {
   a.latitude == b.latitude and a.longitude.floor_mod(full_turn) == b.longitude.floor_mod(full_turn)
 }
+
+// Whether two points are the same, give or take whole turns of longitude. Claims say that with
+// `is_same_place`, which is written out separately so that it can catch a slip here.
+pub fn Point.coincides_with(self, other: Point) -> Bool {
+  @latitude == other.latitude
+    and @longitude.floor_mod(full_turn) == other.longitude.floor_mod(full_turn)
+}
