@@ -122,13 +122,10 @@ pub fn Booklet.new(
   }
 
   // Even a rotation by nothing would add points to long segments, so the usual pole skips it.
-  if pole is some(place) and place.latitude != quarter_turn {
-    land = if is_shaded { Land(layout.count, place, coastlines) } else { none }
-    return Booklet.of(layout, place, poles.move_pole(place, coastlines), land)
-  }
-
-  land = if is_shaded { Land(layout.count, none, coastlines) } else { none }
-  Booklet.of(layout, none, coastlines, land)
+  moved_pole = if pole?.latitude == quarter_turn { none } else { pole }
+  land = if is_shaded { Land(layout.count, moved_pole, coastlines) } else { none }
+  moved_coastlines = moved_pole.map(top => poles.move_pole(top, coastlines))
+  Booklet.of(layout, moved_pole, moved_coastlines else coastlines, land)
 }
 
 pub proof fn the_usual_pole_changes_nothing(
