@@ -30,10 +30,16 @@ fn circumference(diameter: Length) -> Int { (diameter * 355).ceil_div(113) }
 
 // Returns the length of paper that spans an angle along the equator or a gore's center line.
 pub fn arc_length(diameter: Length, millidegrees: gores.Meridian) -> Int {
-  // It's never short of the true length, and is over by under 2 micrometers and a ten-millionth.
-  // Pi is between 3.14159265 and 3.14159266.
-  claim result * 360_000 * 100_000_000 >= diameter * millidegrees * 314_159_266
-  claim (result - 2) * 360_000 * 100_000_000 < diameter * millidegrees * (314_159_265 + 31)
+  // Pi is between these two, which are in hundred-millionths.
+  spec under_pi = 314_159_265
+  spec over_pi = 314_159_266
+
+  // It's never short of the true length.
+  claim result * 360_000 * 100_000_000 >= diameter * millidegrees * over_pi
+
+  // It's over by less than 2 micrometers for rounding up, and a ten-millionth for using 355/113.
+  spec ten_millionth = under_pi / 10_000_000
+  claim (result - 2) * 360_000 * 100_000_000 < diameter * millidegrees * (under_pi + ten_millionth)
 
   (circumference(diameter) * millidegrees).ceil_div(full_turn)
 }
@@ -132,24 +138,35 @@ pub fn Layout.new(paper: Paper, count: Count, diameter: Length, tab: TabLength? 
     fail TooWide { gore_width: gore_width + tab_beside }
   }
 
-  // A narrow gore's tab can use the room above the end of its caption.
-  bare_width = max(gore_width, caption_width)
-  cell_width = max(bare_width, (bare_width + gore_width).ceil_div(2) + tab_beside)
+  // A gore and its caption share a center line, and the tab is on the gore's right. On each side of
+  // that line, the cell goes as far as whichever of them reaches further.
+  to_left = max(gore_width / 2, caption_width / 2)
+  to_right = max(gore_width.ceil_div(2) + tab_beside, caption_width / 2)
 
-  // A millidegree and a tab fit in this, since they fit across the page, which is the shorter way.
+  // A gore that fits whole has no tab below, so it's never cut to make room for one.
   room = paper.usable_height() - caption_height
-  tab_below = if parts_within(room, diameter) == 1 { 0 } else { tab_beside }
+  is_cut = arc_length(diameter, half_turn) > room
+  tab_below = if is_cut { tab_beside } else { 0 }
+
+  // A millidegree and a tab fit in the room, since they fit across the page, the shorter way.
   parts = parts_within(room - tab_below, diameter)
-  cell_height = arc_length(diameter, half_turn.ceil_div(parts)) + tab_below + caption_height
+  tallest_part = arc_length(diameter, half_turn.ceil_div(parts))
+
+  // These steps save the prover a long search.
+  prove is_cut == (parts > 1)
+  prove every part in 0..parts {
+    arc_length(diameter, bands.band_of(parts, part).height()) <= tallest_part
+  }
+
   Layout {
     paper,
     count,
     diameter,
     tab,
     parts,
-    cell_width,
-    cell_height,
-    center_line: bare_width / 2,
+    cell_width: to_left + to_right,
+    cell_height: tallest_part + tab_below + caption_height,
+    center_line: to_left,
   }
 }
 
