@@ -62,5 +62,3 @@ Output
 - `--out` makes its folder and replaces pages of the same name. A run that's killed leaves no
   half-written page, but may leave a hidden temporary file there.
 - Older pages go by name alone, so a folder or a link counts too. Folders below aren't searched.
-- Once the pages are out, messages come in this order: a blank globe, open coastlines, a coastline
-  that closes and goes on, older pages, repeats. A run that fails gives only its error.
